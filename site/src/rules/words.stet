@@ -22,6 +22,11 @@ pub table Thing | role: Role | label: Str     | is_plural: Bool {
   bagpipes      | :gift      | "the bagpipes" | true
 }
 
+pub fn Thing.is_alive(self) -> Bool { @role is :writer | :reader | :bystander }
+
+// Whether the aunt takes a remark about it personally.
+pub fn Thing.is_dear(self) -> Bool { @role is :reader | :gift | :belonging }
+
 // A respect in which a thing can be better or worse, or just more or less.
 pub type Quality =
   | looks
@@ -81,6 +86,7 @@ pub table Verb | base: Str    | third_person: Str | participle: Str | liking: In
   notice       | "notice"     | "notices"         | "noticed"       | 0
   talk_about   | "talk about" | "talks about"     | "talked about"  | 0
   praise       | "praise"     | "praises"         | "praised"       | 0
+  thank        | "thank"      | "thanks"          | "thanked"       | 0
 }
 
 pub type Form = base | third_person | participle
@@ -116,7 +122,6 @@ pub type Particle =
   | does
   | will
   | cannot
-  | thank
   | not
   | never
   | often

@@ -1,0 +1,163 @@
+// The grammar, in which square brackets mark what's optional.
+//
+//   sentence  = subject predicate [WHENEVER I verb object]  |  THANK object [extent] [FOR object]
+//   predicate = be [NOT] [degree] adjective [AND [NOT] [degree] adjective]…
+//             | be [NOT] (MORE adjective THAN | AS adjective AS) rival
+//             | [HAVE | WILL | DO | CANNOT] [NOT | NEVER | OFTEN | ALWAYS] verb object [ending]
+//   ending    = extent  |  (MORE THAN | AS MUCH AS) rival
+//   extent    = VERY MUCH  |  ENOUGH
+import ./facts { Tense }
+import ./reader { Person, Reader, Subject, Unreadable }
+import ./sentence { Comparison, Deed, Description, Extent, Frequency, Remark, Sentence }
+import ./words { Form, Particle, Thing, Verb, Word }
+
+pub fn parse(words: [Word], gift: Thing) -> Sentence fails Unreadable {
+  var reader = Reader(words, gift)
+  is_thanks = reader.peek() == Word.verb(:thank, :base)
+  subject = if is_thanks { Subject { thing: :me } } else { reader.subject() }
+  remark = read_predicate(edit reader, subject)
+
+  // A list or a comparison takes no condition, since it wouldn't be clear how much that covered.
+  var condition: Deed? = none
+  if remark is :description(_) and not subject.is_nobody and reader.sees(:and) {
+    reader.further_descriptions(subject.thing)
+  } else if remark is (:description(_) | :deed(_)) and reader.eat(:whenever) {
+    condition = read_condition(edit reader)
+  }
+
+  if reader.peek() is not none { fail reader.stuck(:full_stop) }
+  Sentence { remark, condition, asides: reader.asides }
+}
+
+// Whether the grammar has no objection to any of these words, though it may want more of them.
+pub fn fits_so_far(words: [Word], gift: Thing) -> Bool {
+  _ = parse(words, gift) catch problem { return problem.at == words.size }
+  true
+}
+
+table agrees(particle: Particle, person: Person) -> Bool {
+  :am                  | :first            => true
+  :are                 | :plural           => true
+  :is or :has or :does | :third            => true
+  :have or :do         | :first or :plural => true
+  :will or :cannot     | _                 => true
+  _                    | _                 => false
+}
+
+fn read_predicate(edit reader: Reader, subject: Subject) -> Remark {
+  some(:particle(helper)) = reader.peek() else return read_simple_present(edit reader, subject)
+  (tense, form): (Tense, Form?) = match helper {
+    :am | :is | :are => (:present, none)
+    :do | :does => (:present, :base)
+    :have | :has => (:perfect, :participle)
+    :will => (:future, :base)
+    :cannot if not subject.is_nobody => (:ability, :base)
+    else => return read_simple_present(edit reader, subject)
+  }
+
+  if not agrees(helper, subject.person()) { fail reader.stuck(:other_form) }
+  reader.advance()
+  verb_form = form else return read_description(edit reader, subject)
+  read_deed(edit reader, subject, tense, verb_form)
+}
+
+fn read_simple_present(edit reader: Reader, subject: Subject) -> Remark {
+  // NOT has to follow a helping verb, as in I DO NOT.
+  if reader.sees(:not) { fail reader.stuck(:verb) }
+  form: Form = if subject.person() == :third { :third_person } else { :base }
+  read_deed(edit reader, subject, :present, form)
+}
+
+fn read_description(edit reader: Reader, subject: Subject) -> Remark {
+  thing = subject.thing
+  is_negated = subject.is_nobody or reader.eat(:not)
+  is_strict = reader.eat(:more)
+  is_comparison = is_strict or reader.eat(:as)
+  degree = if not is_comparison { reader.degree() } else { :plain }
+  description = Description { thing, is_negated, degree, adjective: reader.adjective() }
+  if not is_comparison { return :description(description) }
+
+  reader.insist_on(if is_strict { :than } else { :as }, :comparison)
+  :likeness(description, Comparison { is_strict, rival: read_rival(edit reader, [thing]) })
+}
+
+fn read_deed(edit reader: Reader, subject: Subject, tense: Tense, form: Form) -> Remark {
+  frequency = read_frequency(edit reader, subject, tense)
+
+  // I QUITE LIKE IT says no more than I LIKE IT.
+  needs_feeling = frequency == :unstated and reader.eat(:quite)
+  some(:verb(verb, written_form)) = reader.peek() else fail reader.stuck(:verb)
+  if needs_feeling and not verb.is_feeling() { fail reader.stuck(:feeling) }
+  if verb.spelling(written_form) != verb.spelling(form) { fail reader.stuck(:other_form) }
+  reader.advance()
+
+  is_precedent = tense == :perfect and reader.sees(:such)
+  deed = Deed {
+    who: subject.thing,
+    tense: if is_precedent { :precedent } else { tense },
+    frequency,
+    verb,
+    thing: reader.object(),
+    extent: read_extent(edit reader, verb, tense),
+  }
+
+  read_ending(edit reader, deed)
+}
+
+fn read_frequency(edit reader: Reader, subject: Subject, tense: Tense) -> Frequency {
+  if tense == :ability { return :not }
+  if subject.is_nobody or reader.eat(:never) { return :never }
+  if reader.eat(:not) { return :not }
+  if reader.eat(:often) { return :often }
+  if reader.eat(:always) { return :always }
+  :unstated
+}
+
+fn read_extent(edit reader: Reader, verb: Verb, tense: Tense) -> Extent {
+  if tense == :ability and reader.eat(:enough) { return :enough }
+  if (verb.is_feeling() or verb == :thank) and reader.eat(:very) {
+    reader.insist_on(:much, :much)
+    return :very_much
+  }
+
+  :unstated
+}
+
+fn read_ending(edit reader: Reader, deed: Deed) -> Remark {
+  if deed.verb == :thank {
+    return :thanks(deed, if reader.eat(:for) { reader.object() } else { none })
+  }
+
+  is_comparable = deed.verb.is_feeling() and deed.extent == :unstated
+  if not (is_comparable and (reader.sees(:more) or reader.sees(:as))) { return :deed(deed) }
+
+  is_strict = reader.sees(:more)
+  particles: List<Particle> = if is_strict { [:more, :than] } else { [:as, :much, :as] }
+  for particle in particles { reader.insist_on(particle, :comparison) }
+
+  rival = read_rival(edit reader, [deed.who, deed.thing])
+  if deed.is_rival_a_liker(rival) {
+    reader.eat(if Subject { thing: rival }.person() == :third { :does } else { :do })
+  }
+
+  :preference(deed, Comparison { is_strict, rival })
+}
+
+// Nothing can be compared with itself, so the rival mustn't be one of the things `named` so far.
+fn read_rival(edit reader: Reader, named: [Thing]) -> Thing {
+  rival = if reader.eat(:i) { Thing.me } else { reader.object() }
+  if named.has(rival) { fail Unreadable { at: reader.at - 1, need: :rival } }
+  rival
+}
+
+fn read_condition(edit reader: Reader) -> Deed {
+  reader.insist_on(:i, :use_of_gift)
+  some(:verb(verb, form)) = reader.peek() else fail reader.stuck(:use_of_gift)
+  if verb is not (:wear | :taste | :play | :read) { fail reader.stuck(:use_of_gift) }
+  if verb.spelling(form) != verb.base { fail reader.stuck(:other_form) }
+  reader.advance()
+
+  thing = reader.object()
+  if thing != reader.gift { fail Unreadable { at: reader.at - 1, need: :gift } }
+  Deed { who: :me, verb, thing }
+}

@@ -1,0 +1,77 @@
+import ./words { spell }
+
+fn read_socks(text: Str) -> Sentence { parse(spell(text), :socks) }
+
+test "SUCH turns a question about the socks into one about socks like them" {
+  never_seen = Deed { who: :me, tense: :perfect, frequency: :never, verb: :see, thing: :socks }
+  expect read_socks("I HAVE NEVER SEEN THE SOCKS").remark == :deed(never_seen)
+  expect read_socks("I HAVE NEVER SEEN SUCH SOCKS").remark
+    == :deed(Deed { ..never_seen, tense: :precedent })
+}
+
+test "every adjective is kept, wherever it stands" {
+  sentence = read_socks("THE VERY LOVELY SOCKS ARE QUITE WARM AND NOT ITCHY")
+  expect sentence.remark
+    == :description(Description { thing: :socks, degree: :quite, adjective: :warm })
+  expect sentence.asides == [
+    Description { thing: :socks, degree: :very, adjective: :lovely },
+    Description { thing: :socks, is_negated: true, adjective: :itchy },
+  ]
+}
+
+test "thanks need no subject" {
+  thanks = Deed { who: :me, verb: :thank, thing: :aunt, extent: :very_much }
+  expect read_socks("THANK YOU VERY MUCH FOR THEM").remark == :thanks(thanks, Thing.socks)
+  expect read_socks("I THANK YOU") == read_socks("THANK YOU")
+}
+
+test "NOBODY is everyone, negated" {
+  liking = Deed { who: :everyone, frequency: :never, verb: :like, thing: :socks }
+  expect read_socks("NOBODY LIKES THEM MORE THAN I DO").remark
+    == :preference(liking, Comparison { is_strict: true, rival: :me })
+}
+
+test "WHENEVER takes a use of the present" {
+  expect read_socks("I THINK_OF YOU WHENEVER I WEAR THEM").condition
+    == Deed { who: :me, verb: :wear, thing: :socks }
+  expect read_socks("I WEAR THEM WHENEVER I THINK_OF YOU") fails Unreadable {
+    at: 5,
+    need: :use_of_gift,
+  }
+
+  expect read_socks("I LOVE YOU WHENEVER I WEAR YOUR HAT") fails Unreadable { at: 7, need: :gift }
+}
+
+test "READ is both a base form and a participle" {
+  _ = parse(spell("I READ THEM"), :poems)
+  _ = parse(spell("I HAVE READ THEM"), :poems)
+}
+
+test "the grammar says where it gave up, and why" {
+  expect read_socks("") fails Unreadable { at: 0, need: :subject }
+  expect read_socks("SOCKS VERY I") fails Unreadable { at: 0, need: :subject }
+  expect read_socks("THE SOCKS ARE VERY") fails Unreadable { at: 4, need: :adjective }
+  expect read_socks("THE SOCKS IS WARM") fails Unreadable { at: 2, need: :other_form }
+  expect read_socks("THE DOG LOVE THEM") fails Unreadable { at: 2, need: :other_form }
+  expect read_socks("I SEEN THEM") fails Unreadable { at: 1, need: :other_form }
+  expect read_socks("I NOT LOVE THEM") fails Unreadable { at: 1, need: :verb }
+  expect read_socks("I QUITE WEAR THEM") fails Unreadable { at: 2, need: :feeling }
+  expect read_socks("I LOVE YOUR DOG") fails Unreadable { at: 3, need: :her_thing }
+  expect read_socks("I LOVE YOU WARM") fails Unreadable { at: 3, need: :full_stop }
+  expect read_socks("NOBODY HAS NEVER SEEN THEM") fails Unreadable { at: 2, need: :verb }
+  expect read_socks("THEY ARE AS WARM AS THE SOCKS") fails Unreadable { at: 6, need: :rival }
+}
+
+expect fits_so_far(spell("I HAVE NEVER"), :socks)
+expect fits_so_far(spell("THANK YOU"), :socks)
+expect not fits_so_far(spell("I HAVE SOCKS"), :socks)
+
+test "any words at all are either read, or refused at the first that doesn't fit" (
+  words: List<Word>,
+  gift: Thing,
+) {
+  _ = parse(words, gift) catch problem {
+    expect problem.at <= words.size
+    expect fits_so_far(words[..problem.at], gift)
+  }
+}

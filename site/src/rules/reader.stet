@@ -1,0 +1,121 @@
+// Steps through a line of words, and reads its nouns and adjectives. grammar.stet does the rest.
+import ./sentence { Degree, Description }
+import ./words { Adjective, Particle, Thing, Word }
+
+// What the grammar needed at the place where it gave up.
+pub table Need | text: Str {
+  subject      | "someone or something, such as I or THE"
+  object       | "someone or something"
+  noun         | "the name of a thing"
+  her_thing    | "something of hers"
+  gift         | "the name of the present"
+  adjective    | "a describing word"
+  verb         | "a verb"
+  feeling      | "a verb of feeling"
+  other_form   | "a different form of the verb"
+  comparison   | "the rest of the comparison"
+  rival        | "something else to compare with"
+  much         | "MUCH"
+  use_of_gift  | "a way that you use the present"
+  full_stop    | "the end of the sentence"
+}
+
+// `at` is the position of the first word that doesn't fit, or the line's size if it ended too soon.
+pub data Unreadable { at: Size, need: Need }
+
+pub type Reader {
+  words: [Word],
+  pub readonly gift: Thing,
+  pub readonly at: Size = 0,
+  pub readonly asides: List<Description> = [],
+}
+
+// IT, THEY and THEM all stand for the gift.
+pub fn Reader.new(words: [Word], gift: Thing) -> Reader { Reader { words, gift } }
+
+pub fn Reader.peek(self) -> Word? { @words.get(@at) }
+
+pub fn Reader.sees(self, particle: Particle) -> Bool { @peek() == Word.particle(particle) }
+
+pub fn Reader.advance(edit self) { @at += 1 }
+
+pub fn Reader.eat(edit self, particle: Particle) -> ignorable Bool {
+  if not @sees(particle) { return false }
+  @advance()
+  true
+}
+
+pub fn Reader.insist_on(edit self, particle: Particle, need: Need) {
+  if not @eat(particle) { fail @stuck(need) }
+}
+
+pub fn Reader.stuck(self, need: Need) -> Unreadable { Unreadable { at: @at, need } }
+
+// Which form a verb takes: I AM, IT IS, or YOU ARE and THEY ARE.
+pub type Person = first | third | plural
+
+// NOBODY is read as EVERYONE with the verb negated.
+pub data Subject { thing: Thing, is_nobody: Bool = false }
+
+pub fn Subject.person(self) -> Person {
+  if @thing == :me { return :first }
+  if @thing == :aunt or @thing.is_plural { :plural } else { :third }
+}
+
+pub fn Reader.subject(edit self) -> Subject {
+  if @eat(:i) { return Subject { thing: :me } }
+  if @eat(:you) { return Subject { thing: :aunt } }
+  if @eat(:it) or @eat(:they) { return Subject { thing: @gift } }
+  if @eat(:everyone) { return Subject { thing: :everyone } }
+  if @eat(:nobody) { return Subject { thing: :everyone, is_nobody: true } }
+  Subject { thing: @noun_phrase(:subject) }
+}
+
+pub fn Reader.object(edit self) -> Thing {
+  if @eat(:you) { return :aunt }
+  if @eat(:it) or @eat(:them) { return @gift }
+  @noun_phrase(:object)
+}
+
+// Reads a phrase such as YOUR VERY LOVELY HAT, and keeps its adjectives as asides.
+fn Reader.noun_phrase(edit self, need: Need) -> Thing {
+  (is_hers, is_such) = (@sees(:your), @sees(:such))
+  if not (@eat(:the) or @eat(:your) or @eat(:such)) { fail @stuck(need) }
+
+  var adjectives = List<(Degree, Adjective)>()
+  while @sees(:quite) or @sees(:very) or @peek() is some(:adjective(_)) {
+    adjectives.push((@degree(), @adjective()))
+  }
+
+  some(:noun(thing)) = @peek() else fail @stuck(:noun)
+  if is_hers and not thing.is_dear() { fail @stuck(:her_thing) }
+  if is_such and thing != @gift { fail @stuck(:gift) }
+  @advance()
+
+  for (degree, adjective) in adjectives { @asides.push(Description { thing, degree, adjective }) }
+  thing
+}
+
+pub fn Reader.degree(edit self) -> Degree {
+  if @eat(:very) { :very } else if @eat(:quite) { :quite } else { :plain }
+}
+
+pub fn Reader.adjective(edit self) -> Adjective {
+  some(:adjective(adjective)) = @peek() else fail @stuck(:adjective)
+  @advance()
+  adjective
+}
+
+// Reads the rest of a list such as WARM AND NOT ITCHY, as asides.
+pub fn Reader.further_descriptions(edit self, thing: Thing) {
+  while @eat(:and) {
+    aside = Description {
+      thing,
+      is_negated: @eat(:not),
+      degree: @degree(),
+      adjective: @adjective(),
+    }
+
+    @asides.push(aside)
+  }
+}

@@ -1,0 +1,54 @@
+// The shape of a sentence that the grammar has read.
+import ./facts { Tense }
+import ./words { Adjective, Thing, Verb }
+
+// In I LOVE THE WARM SOCKS WHENEVER I WEAR THEM, the remark is that I love the socks, the
+// condition is that I wear them, and it's an aside that they're warm.
+pub data Sentence { remark: Remark, condition: Deed?, asides: List<Description> }
+
+pub type Remark =
+  | description(Description)
+  | likeness(Description, Comparison)
+  | deed(Deed)
+  | preference(Deed, Comparison)
+  | thanks(Deed, reason: Thing?)
+
+pub table Degree | level: Strength {
+  plain          | 1
+  quite          | 2
+  very           | 3
+}
+
+pub type Strength = Int where 1 <= it <= 3
+
+pub data Description {
+  thing: Thing,
+  is_negated: Bool = false,
+  degree: Degree = :plain,
+  adjective: Adjective,
+}
+
+pub type Frequency = unstated | not | never | often | always
+pub type Extent = unstated | very_much | enough
+
+// Something that someone does or feels.
+pub data Deed {
+  who: Thing,
+  tense: Tense = :present,
+  frequency: Frequency = :unstated,
+  verb: Verb,
+  thing: Thing,
+  extent: Extent = :unstated,
+}
+
+pub fn Deed.is_negated(self) -> Bool { @frequency is :not | :never }
+
+// MORE THAN is strict, and AS MUCH AS isn't.
+pub data Comparison { is_strict: Bool, rival: Thing }
+
+// English doesn't say whether I LIKE IT MORE THAN THE DOG compares two likers or two things that
+// are liked. This takes the rival for a liker if it's the writer, or if it's alive and what's liked
+// isn't.
+pub fn Deed.is_rival_a_liker(self, rival: Thing) -> Bool {
+  rival == :me or (rival.is_alive() and not @thing.is_alive())
+}
