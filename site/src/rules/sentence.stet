@@ -52,3 +52,46 @@ pub data Comparison { is_strict: Bool, rival: Thing }
 pub fn Deed.is_rival_a_liker(self, rival: Thing) -> Bool {
   rival == :me or (rival.is_alive() and not @thing.is_alive())
 }
+
+// How much of the feeling, or how often the deed, is being asserted or denied.
+pub fn Deed.strength(self) -> Strength {
+  if @extent == :enough { return 3 }
+  if @verb is :love | :hate {
+    return if @extent == :very_much { 3 } else { 2 }
+  }
+
+  if @extent == :very_much { return 2 }
+  if @verb.is_feeling() { return 1 }
+
+  match @frequency {
+    :always => 3
+    :often => 2
+    :unstated | :not | :never => 1
+  }
+}
+
+pub fn Remark.subject(self) -> Thing {
+  match self {
+    :description(description) | :likeness(description, _) => description.thing
+    :deed(deed) | :preference(deed, _) | :thanks(deed, _) => deed.who
+  }
+}
+
+pub fn Remark.rival(self) -> Thing? {
+  match self {
+    :likeness(_, comparison) | :preference(_, comparison) => comparison.rival
+    :description(_) | :deed(_) | :thanks(_, _) => none
+  }
+}
+
+// The same remark with another subject.
+pub fn Remark.said_of(self, who: Thing) -> Remark {
+  match self {
+    :description(description) => :description(Description { ..description, thing: who })
+    :likeness(description, comparison) =>
+      :likeness(Description { ..description, thing: who }, comparison)
+    :deed(deed) => :deed(Deed { ..deed, who })
+    :preference(deed, comparison) => :preference(Deed { ..deed, who }, comparison)
+    :thanks(deed, reason) => :thanks(Deed { ..deed, who }, reason)
+  }
+}
