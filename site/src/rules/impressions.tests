@@ -1,0 +1,51 @@
+import ./grammar { parse }
+import ./words { spell }
+
+fn heard(text: Str, gift: Thing = :socks) -> List<(Theme, Int)> {
+  impressions(parse(spell(text), gift))
+    .map(impression => (impression.theme, Int(impression.flattery)))
+}
+
+test "she hears the highest praise in sentences that hold none" {
+  expect heard("I HAVE NEVER SEEN SUCH SOCKS") == [(:virtue(:socks, :looks), 3)]
+  expect heard("THEY ARE VERY STRIKING") == [(:virtue(:socks, :looks), 3)]
+  expect heard("NOBODY LIKES THEM MORE THAN I") == [(:fondness(:socks), 3)]
+  expect heard("I WILL NEVER FORGET THEM") == [(:keepsake(:socks), 3)]
+  expect heard("I CANNOT PRAISE THEM ENOUGH", :poems) == [(:virtue(:poems, :wit), 3)]
+}
+
+test "fuller thanks please her more" {
+  expect heard("THANK YOU") == [(:thanks, 1)]
+  expect heard("THANK YOU FOR THE DOG") == [(:thanks, 1)]
+  expect heard("THANK YOU FOR THE SOCKS") == [(:thanks, 2)]
+  expect heard("THANK YOU VERY MUCH FOR THEM") == [(:thanks, 3)]
+  expect heard("I CANNOT THANK YOU ENOUGH FOR THEM") == [(:thanks, 3)]
+  expect heard("I CANNOT THANK YOU FOR THEM") == [(:thanks, -2)]
+}
+
+test "denying a fault is faint praise, and the blunt truth is an insult" {
+  expect heard("THEY ARE NOT ITCHY") == [(:virtue(:socks, :comfort), 1)]
+  expect heard("THEY ARE NOT VERY ITCHY") == [(:virtue(:socks, :comfort), -1)]
+  expect heard("THEY ARE QUITE HIDEOUS") == [(:virtue(:socks, :looks), -2)]
+  expect heard("I DO NOT HATE THEM") == [(:fondness(:socks), 1)]
+  expect heard("I HATE THEM") == [(:fondness(:socks), -2)]
+  expect heard("I HAVE NEVER WORN THEM") == [(:use(:socks), -2)]
+}
+
+test "a comparison needs a rival that she admires" {
+  expect heard("THEY ARE AS LOVELY AS YOUR HAT") == [(:virtue(:socks, :looks), 2)]
+  expect heard("I LIKE THEM MORE THAN THE CLOWN") == [(:fondness(:socks), 3)]
+  expect heard("THEY ARE AS LOVELY AS THE MOTHS") == []
+  expect heard("I LIKE THEM MORE THAN THE DOG DOES") == []
+}
+
+test "one sentence can make several impressions" {
+  expect heard("THE DOG LOVES THE WARM SOCKS WHENEVER I WEAR THEM")
+    == [(:popularity(:socks), 2), (:virtue(:socks, :warmth), 1), (:use(:socks), 2)]
+}
+
+test "nonsense makes no impression" {
+  expect heard("THE SOCKS ARE KIND") == []
+  expect heard("THE SOCKS LOVE YOU") == []
+  expect heard("I HAVE WORN YOU") == []
+}
