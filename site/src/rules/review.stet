@@ -1,0 +1,95 @@
+// Scores a note, a line at a time, as the aunt reads it.
+import ./impressions { Impression, Theme, impressions }
+import ./present { Par, Present }
+import ./verdict { Verdict, judge }
+import ./words { Word }
+
+const hope_multiplier = 3
+
+// `is_repeat` says that she'd already been pleased about this theme, so only the increase counted.
+pub data Award { impression: Impression, points: Int, is_hoped_for: Bool, is_repeat: Bool }
+
+pub data Line { words: List<Word>, verdict: Verdict, awards: List<Award> }
+
+pub fn Line.points(self) -> Int { @awards.sum(award => award.points) }
+
+pub type Review { pub readonly lines: List<Line> = [], best_by_theme: Map<Theme, Int> = Map() }
+  // Neither a lie nor a line that's returned scores anything.
+  claim every line in @lines { line.verdict is :accepted(_) or line.awards.is_empty() }
+
+pub fn Review.new() -> Review { Review {} }
+
+pub fn Review.of(note: [List<Word>], present: Present) -> Review {
+  var review = Review()
+  for words in note { review.hear(words, present) }
+  review
+}
+
+pub fn Review.hear(edit self, words: [Word], present: Present) {
+  spec judged = judge(words, present.gift, present.facts)
+  claim @lines.size == old @lines.size + 1 and @lines[@lines.size - 1].verdict == judged
+  claim @has_lie() == (old @has_lie() or judged is :lie(_, _))
+
+  // There's no penalty for a line that she can't read, either now or on the lines that follow it.
+  claim if judged is :returned(_) {
+    @score() == old @score() and identical(@best_by_theme, old @best_by_theme)
+  }
+
+  verdict = judge(words, present.gift, present.facts)
+  var awards = List<Award>()
+  if verdict is :accepted(sentence) {
+    for impression in impressions(sentence) {
+      awards.push(award(edit @best_by_theme, impression, present.hopes_for(impression.theme)))
+    }
+  }
+
+  @lines.push(Line { words, verdict, awards })
+}
+
+// Every insult counts, but only the best compliment on each theme does.
+fn award(edit best_by_theme: Map<Theme, Int>, impression: Impression, is_hoped_for: Bool) -> Award {
+  worth: Int = impression.flattery * (if is_hoped_for { hope_multiplier } else { 1 })
+  if worth <= 0 {
+    return Award { impression, points: worth, is_hoped_for, is_repeat: false }
+  }
+
+  best = best_by_theme.get(impression.theme) else 0
+  best_by_theme[impression.theme] = max(best, worth)
+  Award { impression, points: max(worth - best, 0), is_hoped_for, is_repeat: best > 0 }
+}
+
+pub fn Review.score(self) -> Int { @lines.sum(line => line.points()) }
+
+pub fn Review.has_lie(self) -> Bool { @lines.any(line => line.verdict is :lie(_, _)) }
+
+pub fn Review.has_praised(self, theme: Theme) -> Bool { @best_by_theme.has(theme) }
+
+pub table Outcome | hearts: Int {
+  caught          | 0
+  hurt            | 0
+  unmoved         | 0
+  pleased         | 1
+  delighted       | 2
+  overjoyed       | 3
+}
+
+pub fn Review.outcome(self, par: Par) -> Outcome {
+  claim (result == :caught) == @has_lie()
+
+  // No amount of flattery makes up for a lie.
+  claim if result.hearts > 0 {
+    every line in @lines { line.verdict is not :lie(_, _) }
+  }
+
+  if @has_lie() { :caught } else { truthful_outcome(@score(), par) }
+}
+
+pub fn truthful_outcome(score: Int, par: Par) -> Outcome {
+  if score >= score_for(3, par) { return :overjoyed }
+  if score >= score_for(2, par) { return :delighted }
+  if score >= score_for(1, par) { return :pleased }
+  if score < 0 { :hurt } else { :unmoved }
+}
+
+// The lowest score that earns this many hearts.
+pub fn score_for(hearts: Int, par: Par) -> Int { (par * hearts).ceil_div(3) }
