@@ -149,7 +149,7 @@ fn deed_theme(deed: Deed) -> Theme? {
     :like | :love | :hate | :tire_of => :fondness(thing)
     :think_of | :talk_about => :thoughts(thing)
     :keep | :forget if thing.role == :gift => :keepsake(thing)
-    :wear | :taste | :finish | :play | :read | :put_down if thing.role == :gift => :use(thing)
+    :wear | :taste | :finish | :play | :read | :stop_reading if thing.role == :gift => :use(thing)
     :praise => virtue(thing, :wit)
     else => none
   }
@@ -165,4 +165,4 @@ fn deed_flattery(deed: Deed) -> Flattery {
   }
 }
 
-fn is_unwelcome(verb: Verb) -> Bool { verb is :hate | :forget | :tire_of | :put_down }
+fn is_unwelcome(verb: Verb) -> Bool { verb is :hate | :forget | :tire_of | :stop_reading }

@@ -8,7 +8,8 @@ pub data Hope { theme: Theme, wish: Text, hint: Text }
 
 // `par` is the score that earns every heart, and `answer` is a truthful note that reaches it.
 pub data Present {
-  key gift: Thing,
+  key name: Text,
+  gift: Thing,
   occasion: Text,
   tag: Text,
   facts: List<Fact>,

@@ -68,25 +68,25 @@ pub table Adjective | quality: Quality | sign: Sign {
 pub type Sign = Int where it == 1 or it == -1
 
 // `liking` is how much liking a verb of feeling asserts. It's 0 for a verb of doing.
-pub table Verb | base: Str    | third_person: Str | participle: Str | liking: Int {
-  like         | "like"       | "likes"           | "liked"         | 1
-  love         | "love"       | "loves"           | "loved"         | 2
-  hate         | "hate"       | "hates"           | "hated"         | -2
-  see          | "see"        | "sees"            | "seen"          | 0
-  wear         | "wear"       | "wears"           | "worn"          | 0
-  taste        | "taste"      | "tastes"          | "tasted"        | 0
-  finish       | "finish"     | "finishes"        | "finished"      | 0
-  play         | "play"       | "plays"           | "played"        | 0
-  read         | "read"       | "reads"           | "read"          | 0
-  put_down     | "put down"   | "puts down"       | "put down"      | 0
-  tire_of      | "tire of"    | "tires of"        | "tired of"      | 0
-  keep         | "keep"       | "keeps"           | "kept"          | 0
-  forget       | "forget"     | "forgets"         | "forgotten"     | 0
-  think_of     | "think of"   | "thinks of"       | "thought of"    | 0
-  notice       | "notice"     | "notices"         | "noticed"       | 0
-  talk_about   | "talk about" | "talks about"     | "talked about"  | 0
-  praise       | "praise"     | "praises"         | "praised"       | 0
-  thank        | "thank"      | "thanks"          | "thanked"       | 0
+pub table Verb | base: Str      | third_person: Str | participle: Str   | liking: Int {
+  like         | "like"         | "likes"           | "liked"           | 1
+  love         | "love"         | "loves"           | "loved"           | 2
+  hate         | "hate"         | "hates"           | "hated"           | -2
+  see          | "see"          | "sees"            | "seen"            | 0
+  wear         | "wear"         | "wears"           | "worn"            | 0
+  taste        | "taste"        | "tastes"          | "tasted"          | 0
+  finish       | "finish"       | "finishes"        | "finished"        | 0
+  play         | "play"         | "plays"           | "played"          | 0
+  read         | "read"         | "reads"           | "read"            | 0
+  stop_reading | "stop reading" | "stops reading"   | "stopped reading" | 0
+  tire_of      | "tire of"      | "tires of"        | "tired of"        | 0
+  keep         | "keep"         | "keeps"           | "kept"            | 0
+  forget       | "forget"       | "forgets"         | "forgotten"       | 0
+  think_of     | "think of"     | "thinks of"       | "thought of"      | 0
+  notice       | "notice"       | "notices"         | "noticed"         | 0
+  talk_about   | "talk about"   | "talks about"     | "talked about"    | 0
+  praise       | "praise"       | "praises"         | "praised"         | 0
+  thank        | "thank"        | "thanks"          | "thanked"         | 0
 }
 
 pub type Form = base | third_person | participle

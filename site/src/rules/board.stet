@@ -1,0 +1,74 @@
+// Where each magnet is. A magnet is known by its position in the present's tray.
+import ./words { Word }
+
+pub const line_count = 4
+
+pub type LineIndex = Int where 0 <= it < line_count
+
+pub data Placement { magnet: Size, line: LineIndex }
+
+// The magnets on a line come in the order that they have in `placed`. The rest are in the tray.
+pub type Board { pub readonly tray: List<Word>, pub readonly placed: List<Placement> = [] }
+  // Only the tray's magnets are used, and each at most once.
+  claim every placement in @placed { placement.magnet < @tray.size }
+  claim every later in 0..@placed.size {
+    every earlier in 0..later { @placed[earlier].magnet != @placed[later].magnet }
+  }
+
+pub fn Board.new(tray: [Word]) -> Board { Board { tray } }
+
+pub fn Board.line_of(self, magnet: Size) -> LineIndex? {
+  @placed.first_where(placement => placement.magnet == magnet)?.line
+}
+
+pub fn Board.magnets_on(self, line: LineIndex) -> List<Size> {
+  @placed.filter(placement => placement.line == line).map(placement => placement.magnet)
+}
+
+pub fn Board.words_on(self, line: LineIndex) -> List<Word> {
+  @magnets_on(line).map(magnet => @tray[magnet])
+}
+
+// The lines that have something on them, from the top down.
+pub fn Board.note(self) -> List<List<Word>> {
+  List.filled_by(line_count, line => @words_on(line)).filter(words => not words.is_empty())
+}
+
+// Moves a magnet from wherever it is to just before another, or else to the end of the line.
+pub fn Board.place(edit self, magnet: Size, line: LineIndex, before: Size? = none) {
+  require magnet < @tray.size
+  claim @placed.has(Placement { magnet, line })
+  claim every other in old @placed { other.magnet == magnet or @placed.has(other) }
+
+  @put_back(magnet)
+  at = @placed.find_where(placement => placement.magnet == before) else @placed.size
+  @placed.insert(at, Placement { magnet, line })
+}
+
+pub fn Board.put_back(edit self, magnet: Size) {
+  @placed.retain(placement => placement.magnet != magnet)
+}
+
+pub fn Board.clear_line(edit self, line: LineIndex) {
+  @placed.retain(placement => placement.line != line)
+}
+
+// Lays a note out in magnets, or returns none if the tray or the lines run out.
+pub fn Board.spelling(note: [List<Word>], tray: [Word]) -> Board? {
+  var board = Board(tray)
+  for line, words in note {
+    for word in words {
+      board.place(try board.spare_magnet(word), try LineIndex.of(line))
+    }
+  }
+
+  board
+}
+
+fn Board.spare_magnet(self, word: Word) -> Size? {
+  for magnet, printed in @tray {
+    if printed == word and @line_of(magnet) is none { return magnet }
+  }
+
+  none
+}

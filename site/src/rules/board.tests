@@ -1,0 +1,43 @@
+import ./words { spell, write_out }
+
+type Magnet = Int where 0 <= it < 6
+type Step = place(Magnet, LineIndex, position: Magnet) | put_back(Magnet) | clear(LineIndex)
+
+test "a board matches a plain list for each line" (steps: List<Step>) {
+  var board = Board(spell("I I LOVE YOU VERY MUCH"))
+  var lines = List.filled(line_count, List<Size>())
+  for step in steps {
+    match step {
+      :place(magnet, line, position) => {
+        for edit magnets in lines { magnets.retain(other => other != magnet) }
+        board.place(magnet, line, before: lines[line].get(position))
+        lines[line].insert(min(position, lines[line].size), magnet)
+      }
+      :put_back(magnet) => {
+        for edit magnets in lines { magnets.retain(other => other != magnet) }
+        board.put_back(magnet)
+      }
+      :clear(line) => {
+        lines[line].clear()
+        board.clear_line(line)
+      }
+    }
+
+    for line in 0..line_count { expect board.magnets_on(line) == lines[line] }
+  }
+}
+
+test "a note leaves out the empty lines" {
+  var board = Board(spell("YOU THANK I"))
+  board.place(2, 3)
+  board.place(0, 1)
+  board.place(1, 1, before: 0)
+  expect board.note().map(words => write_out(words)) == ["THANK YOU", "I"]
+}
+
+test "a note can't be spelled with more of a word than the tray has, or on too many lines" {
+  note = [spell("THANK YOU"), spell("I LOVE YOU")]
+  expect Board.spelling(note, spell("I YOU THANK LOVE")) is none
+  expect Board.spelling(note, spell("I YOU YOU THANK LOVE"))?.note() == note.list()
+  expect Board.spelling(List.filled(5, spell("I")), spell("I I I I I")) is none
+}
