@@ -5,7 +5,7 @@
 //             | be [NOT] (MORE adjective THAN | AS adjective AS) rival
 //             | [HAVE | WILL | DO | CANNOT] [NOT | NEVER | OFTEN | ALWAYS] verb object [ending]
 //   ending    = extent  |  (MORE THAN | AS MUCH AS) rival
-//   extent    = VERY MUCH  |  ENOUGH
+//   extent    = VERY MUCH  |  DEARLY  |  ENOUGH
 import ./facts { Tense }
 import ./reader { Person, Reader, Subject, Unreadable }
 import ./sentence { Comparison, Deed, Description, Extent, Frequency, Remark, Sentence }
@@ -115,6 +115,7 @@ fn read_frequency(edit reader: Reader, subject: Subject, tense: Tense) -> Freque
 
 fn read_extent(edit reader: Reader, verb: Verb, tense: Tense) -> Extent {
   if tense == :ability and reader.eat(:enough) { return :enough }
+  if verb == :love and reader.eat(:dearly) { return :very_much }
   if (verb.is_feeling() or verb == :thank) and reader.eat(:very) {
     reader.insist_on(:much, :much)
     return :very_much

@@ -81,7 +81,7 @@ fn hear_description(description: Description) -> Impression? {
 
 fn hear_likeness(description: Description, comparison: Comparison) -> Impression? {
   (quality, sign) = (description.adjective.quality, description.adjective.sign)
-  if description.thing == :everyone and description.is_negated {
+  if description.thing == :everyone and description.is_negated and comparison.rival.is_alive() {
     return Impression { theme: try virtue(comparison.rival, quality), flattery: 3 * sign }
   }
 

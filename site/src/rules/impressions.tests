@@ -48,4 +48,5 @@ test "nonsense makes no impression" {
   expect heard("THE SOCKS ARE KIND") == []
   expect heard("THE SOCKS LOVE YOU") == []
   expect heard("I HAVE WORN YOU") == []
+  expect heard("NOBODY IS MORE FRAGRANT THAN IT", :perfume) == []
 }

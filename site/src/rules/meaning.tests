@@ -38,6 +38,7 @@ test "feelings share one scale" {
   expect true_at("I LIKE THEM VERY MUCH", liking) == [2, 3]
   expect true_at("I LOVE THEM", liking) == [2, 3]
   expect true_at("I LOVE THEM VERY MUCH", liking) == [3]
+  expect true_at("I LOVE THEM DEARLY", liking) == [3]
   expect true_at("I HATE THEM", liking) == [-3, -2]
 }
 

@@ -129,6 +129,7 @@ pub type Particle =
   | quite
   | very
   | much
+  | dearly
   | enough
   | as
   | more

@@ -1,11 +1,11 @@
-import ./board { Board }
-import ./facts { Statement }
-import ./grammar { fits_so_far, parse }
-import ./impressions { impressions }
-import ./meaning { statements }
-import ./review { Review }
-import ./verdict { judge }
-import ./words { Word, write_out }
+import ../rules/board { Board }
+import ../rules/facts { Fact, Statement }
+import ../rules/grammar { fits_so_far, parse }
+import ../rules/impressions { impressions }
+import ../rules/meaning { statements }
+import ../rules/review { Review }
+import ../rules/verdict { judge }
+import ../rules/words { Word, spell, write_out }
 
 test "every tray can spell a truthful note that meets every hope and earns every heart" {
   for present in presents {

@@ -1,0 +1,33 @@
+// A year of presents. Each one teaches another way to be truthful and misleading.
+import ../rules/board { Board }
+import ../rules/present { Present }
+import ../rules/review { Review }
+import ./bagpipes
+import ./cake
+import ./cardigan
+import ./clown
+import ./more_socks
+import ./perfume
+import ./poems
+import ./socks
+
+pub const presents: List<Present> = [
+  socks.parcel,
+  cake.parcel,
+  clown.parcel,
+  cardigan.parcel,
+  perfume.parcel,
+  poems.parcel,
+  bagpipes.parcel,
+  more_socks.parcel,
+]
+
+// Every tray permits a truthful note, and one that leaves her overjoyed.
+claim is_every_tray_winnable
+
+const is_every_tray_winnable = presents.all(is_winnable)
+
+fn is_winnable(present: Present) -> Bool {
+  board = Board.spelling(present.answer, present.tray) else return false
+  Review.of(board.note(), present).outcome(present.par) == :overjoyed
+}
