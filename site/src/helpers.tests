@@ -1,0 +1,29 @@
+import test_tabs { BrowserTab, css }
+
+// Taps the tray's magnets for a sentence such as "I THINK_OF YOU".
+pub fn tap_out(tab: BrowserTab, sentence: Str) {
+  for word in sentence.words() { tab.click(css("#spare-{spare(tab, word)}")) }
+}
+
+// The position in the tray of an unused magnet that has this word.
+pub fn spare(tab: BrowserTab, word: Str) -> Int {
+  for at, printed in tab.texts(css("#tray .magnet")) {
+    if printed == word.replace("_", " ")
+        and tab.attribute(css("#spare-{at}"), "aria-disabled") != "true" {
+      return at
+    }
+  }
+
+  panic("there's no spare {word}")
+}
+
+pub fn write(tab: BrowserTab, sentences: [Str]) {
+  for sentence in sentences {
+    tap_out(tab, sentence)
+    tab.click("Next sentence")
+  }
+}
+
+pub fn line(tab: BrowserTab, index: Int) -> Text {
+  tab.texts(css("#line-{index} .magnet")).join(" ")
+}

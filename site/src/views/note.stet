@@ -1,0 +1,72 @@
+import icons { Icon }
+import ../game
+import ../rules/board { LineIndex, line_count }
+import ../rules/grammar { parse }
+import ../rules/wording { strict_reading, trouble }
+import ../rules/words { Thing, Word }
+import ./magnet { Magnet }
+
+pub view Note() {
+  <section class="note pinned" aria-label="Your note">
+    <h2>"Dear Aunt Hilda,"</h2>
+    for line in 0..line_count { <Line line={line}/> }
+    <footer>
+      <p>"Yours truly (strictly speaking)"</p>
+    </footer>
+  </section>
+}
+
+view Line(line: LineIndex) {
+  live on_line = game.magnets.words_on(line)
+  live is_active = game.active_line == line
+  live gloss = gloss_of(@on_line, game.present.gift)
+
+  <div
+    id="line-{line}"
+    class="line"
+    class.active={@is_active}
+    role="group"
+    aria-label="Sentence {line + 1}"
+    tabindex="-1"
+  >
+    <div class="magnets">
+      for at in game.magnets.magnets_on(line) {
+        <Magnet
+          word={game.magnets.tray[at]}
+          id="placed-{at}"
+          class="placed"
+          on.click={game.put_back(at)}
+        />
+      }
+      <button
+        type="button"
+        class="caret plain"
+        aria-label="Write sentence {line + 1}"
+        aria-pressed={@is_active}
+        on.click={game.choose_line(line)}
+      >
+        if @is_active and @on_line.is_empty() { "Tap or drag magnets to make a sentence" }
+      </button>
+    </div>
+    if not @on_line.is_empty() {
+      <button
+        type="button"
+        class="clear ghost icon small"
+        aria-label="Clear sentence {line + 1}"
+        on.click={game.clear_line(line)}
+      >
+        <Icon name={icons.x}/>
+      </button>
+    }
+    <p class="gloss" class.readable={@gloss.is_readable} aria-live="polite">{@gloss.text}</p>
+  </div>
+}
+
+data Gloss { text: Text, is_readable: Bool = false }
+
+// This says what a line claims, but leaves it to the player to decide whether that's true.
+fn gloss_of(line: [Word], gift: Thing) -> Gloss {
+  if line.is_empty() { return Gloss { text: "" } }
+  sentence = parse(line, gift) catch problem { return Gloss { text: trouble(problem, line) } }
+  Gloss { text: "This claims: {strict_reading(sentence)}.", is_readable: true }
+}

@@ -1,0 +1,24 @@
+import ../game
+import ../rules/grammar { fits_so_far }
+import ./magnet { Magnet }
+
+// A magnet that's in use leaves its ghost behind, so that the others stay where the hand expects.
+pub view Tray() {
+  live so_far = game.magnets.words_on(game.active_line)
+  live fitting = game.magnets.tray.map(word => fits_so_far(@so_far + [word], game.present.gift))
+
+  <section id="tray" aria-label="Tray of magnets">
+    for at, word in game.magnets.tray key at {
+      is_used = game.magnets.line_of(at) is not none
+      <Magnet
+        word={word}
+        id="spare-{at}"
+        class.fits={@fitting[at] and not is_used}
+        aria-disabled={is_used}
+        on.click={game.pick(at)}
+      />
+    }
+    <button type="button" class="next" on.click={game.next_line()}>"Next sentence"</button>
+    <p>"Underlined words could come next."</p>
+  </section>
+}
