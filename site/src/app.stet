@@ -1,11 +1,14 @@
 import ./views/brief { Facts, Hopes }
+import ./views/masthead { Masthead }
 import ./views/note { Note }
+import ./views/photos { Gift }
 import ./views/tray { Tray }
 
 view Page() {
   <div class="door light">
+    <Masthead/>
     <main>
-      <div class="evidence"><Facts/></div>
+      <div class="evidence"><Gift/><Facts/></div>
       <div class="audience"><Hopes/></div>
       <div class="desk"><Note/><Tray/></div>
     </main>

@@ -36,3 +36,23 @@ test "the spare words that could come next are underlined" {
   tap_out(tab, "THE WARM SOCKS ARE")
   expect tab.texts(css(".fits")) == ["LOVELY", "KIND", "QUITE", "VERY"]
 }
+
+test "each present keeps its own note, even after a reload" {
+  tab = open_tab("/")
+  write(tab, ["THANK YOU", "THEY ARE WARM"])
+  tab.click(css("#open-cake"))
+  expect tab.is_visible("The dog loves it very much indeed.")
+  tap_out(tab, "THE DOG")
+  tab.reload()
+  expect [line(tab, 0), line(tab, 1)] == ["THE DOG", ""]
+  tab.click(css("#open-socks"))
+  expect [line(tab, 0), line(tab, 1)] == ["THANK YOU", "THEY ARE WARM"]
+}
+
+test "the game can still be played when nothing can be saved" {
+  tab = open_tab("/")
+  tab.set_storage_full(true)
+  tab.click(css("#open-cake"))
+  tap_out(tab, "THE DOG LOVES IT")
+  expect line(tab, 0) == "THE DOG LOVES IT"
+}

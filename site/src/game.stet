@@ -1,14 +1,24 @@
-// The present that's being answered, and the note so far.
+// The present that's being answered, and the note so far. Both are kept in the browser.
+import storage
 import ./presents/year { presents }
 import ./rules/board { Board, LineIndex, line_count }
 
-pub var round: Size = 0
-pub live present = presents[@round]
+live chosen = storage.slot<Text>("present", "")
 
-pub var magnets = Board(presents[0].tray)
+// For each present's id, the magnets on each line.
+live drafts = storage.slot("drafts", Map<Text, List<List<Int>>>())
+
+pub live round = presents.find_where(one => one.id == @chosen.value) else 0
+pub live present = presents[@round]
+pub live magnets = Board.restored(@drafts.value.get(@present.id) else [], @present.tray)
 
 // A magnet that's tapped in the tray goes on the end of this line.
 pub var active_line: LineIndex = 0
+
+pub fn open(id: Str) {
+  @chosen.set(id)
+  @active_line = 0
+}
 
 pub fn choose_line(line: LineIndex) { @active_line = line }
 
@@ -19,16 +29,23 @@ pub fn pick(magnet: Size) {
 }
 
 pub fn place(magnet: Size, line: LineIndex, before: Size? = none) {
-  @magnets.place(magnet, line, before: before)
+  rearrange(draft => draft.place(magnet, line, before: before))
   @active_line = line
 }
 
 pub fn put_back(magnet: Size) {
   @active_line = @magnets.line_of(magnet) else return
-  @magnets.put_back(magnet)
+  rearrange(draft => draft.put_back(magnet))
 }
 
 pub fn clear_line(line: LineIndex) {
-  @magnets.clear_line(line)
+  rearrange(draft => draft.clear_line(line))
   @active_line = line
+}
+
+fn rearrange(change: fn(edit Board)) {
+  var draft = copy @magnets
+  change(edit draft)
+  (id, layout) = (@present.id, draft.layout())
+  @drafts.change(it => it[id] = copy layout)
 }

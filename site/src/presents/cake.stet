@@ -5,6 +5,7 @@ import ../rules/words { spell }
 import ./shorthand { doing, fact, liking, not_at_all, quality }
 
 pub const parcel = Present {
+  id: "cake",
   name: "The fruit cake",
   gift: :cake,
   occasion: "Easter",

@@ -5,6 +5,7 @@ import ../rules/words { spell }
 import ./shorthand { doing, fact, for_good, liking, not_at_all, quality }
 
 pub const parcel = Present {
+  id: "cardigan",
   name: "The cardigan",
   gift: :cardigan,
   occasion: "A heatwave",

@@ -5,6 +5,7 @@ import ../rules/words { spell }
 import ./shorthand { doing, fact, for_good, liking, not_at_all, quality }
 
 pub const parcel = Present {
+  id: "clown",
   name: "The china clown",
   gift: :clown,
   occasion: "Your birthday",

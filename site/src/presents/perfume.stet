@@ -6,6 +6,7 @@ import ../rules/words { spell }
 import ./shorthand { doing, fact, liking, not_at_all, quality }
 
 pub const parcel = Present {
+  id: "perfume",
   name: "The perfume",
   gift: :perfume,
   occasion: "The village fête",

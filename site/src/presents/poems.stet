@@ -5,6 +5,7 @@ import ../rules/words { spell }
 import ./shorthand { doing, fact, liking, not_at_all, quality }
 
 pub const parcel = Present {
+  id: "poems",
   name: "The poems",
   gift: :poems,
   occasion: "Her book launch",

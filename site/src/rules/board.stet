@@ -72,3 +72,22 @@ fn Board.spare_magnet(self, word: Word) -> Size? {
 
   none
 }
+
+// The magnets on each line, in a form that can be saved.
+pub fn Board.layout(self) -> List<List<Int>> {
+  List.filled_by(line_count, line => @magnets_on(line).map(magnet => Int(magnet)))
+}
+
+// A saved layout may have been edited by hand, so this leaves out whatever isn't a magnet or a
+// line.
+pub fn Board.restored(layout: [List<Int>], tray: [Word]) -> Board {
+  var board = Board(tray)
+  for at, magnets in layout {
+    line = LineIndex.of(at) else break
+    for magnet in magnets {
+      if 0 <= magnet < tray.size { board.place(magnet, line) }
+    }
+  }
+
+  board
+}

@@ -41,3 +41,8 @@ test "a note can't be spelled with more of a word than the tray has, or on too m
   expect Board.spelling(note, spell("I YOU YOU THANK LOVE"))?.note() == note.list()
   expect Board.spelling(List.filled(5, spell("I")), spell("I I I I I")) is none
 }
+
+test "a damaged layout is restored as far as it makes sense" {
+  board = Board.restored([[1, 7, -1], [0, 0], [], [], [2]], spell("YOU THANK I"))
+  expect board.layout() == [[1], [0], [], []]
+}

@@ -6,9 +6,11 @@ import ./words { Thing, Word }
 // Something that the aunt is fishing for.
 pub data Hope { theme: Theme, wish: Text, hint: Text }
 
+// `id` names its picture and what's saved about it, so it mustn't change.
 // `par` is the score that earns every heart, and `answer` is a truthful note that reaches it.
 pub data Present {
-  key name: Text,
+  key id: Text,
+  name: Text,
   gift: Thing,
   occasion: Text,
   tag: Text,

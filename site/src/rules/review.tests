@@ -9,6 +9,7 @@ fn socks() -> Present {
   warm.spans[:quality(:socks, :warmth)] = exactly(2)
 
   Present {
+    id: "",
     name: "",
     gift: :socks,
     occasion: "",

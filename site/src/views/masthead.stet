@@ -1,0 +1,30 @@
+// The title, and the shelf from which a present is chosen.
+import ../game
+import ../presents/year { presents }
+
+const title = "Thank You for the Socks"
+
+pub view Masthead() {
+  <header>
+    <hgroup>
+      <h1 aria-label={title}>
+        for at, letter in title.chars.list() key at { <span aria-hidden="true">"{letter}"</span> }
+      </h1>
+      <p>"Delight your aunt without telling a single lie."</p>
+    </hgroup>
+    <nav aria-label="Presents">
+      for present in presents {
+        <button
+          type="button"
+          id="open-{present.id}"
+          class="plain"
+          title={present.name}
+          aria-current={present.id == game.present.id}
+          on.click={game.open(present.id)}
+        >
+          <img src="/presents/{present.id}.svg" alt={present.name}/>
+        </button>
+      }
+    </nav>
+  </header>
+}
