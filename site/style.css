@@ -45,6 +45,12 @@ body {
   box-shadow: 0 2px 3px rgb(0 0 0 / 0.4);
 }
 
+.wallpaper {
+  background:
+    radial-gradient(circle, #dd9fa0 3px, transparent 4px) -11px 0 / 44px 36px,
+    repeating-linear-gradient(90deg, #f7ddd0 0 22px, #f2cfc2 22px 44px);
+}
+
 .caption {
   margin: 0;
   color: var(--faint-ink);

@@ -1,7 +1,7 @@
 import ./views/brief { Facts, Hopes }
 import ./views/masthead { Masthead }
 import ./views/note { Note }
-import ./views/photos { Gift }
+import ./views/photos { Gift, Portrait }
 import ./views/tray { Tray }
 
 view Page() {
@@ -9,7 +9,7 @@ view Page() {
     <Masthead/>
     <main>
       <div class="evidence"><Gift/><Facts/></div>
-      <div class="audience"><Hopes/></div>
+      <div class="audience"><Portrait/><Hopes/></div>
       <div class="desk"><Note/><Tray/></div>
     </main>
   </div>

@@ -1,5 +1,6 @@
 // The snapshots on the fridge door.
 import ../game
+import ./aunt { Aunt }
 
 pub view Gift() {
   <section class="gift" aria-label="The present" key={game.present.id}>
@@ -12,4 +13,16 @@ pub view Gift() {
       <p>{game.present.tag}</p>
     </div>
   </section>
+}
+
+pub view Portrait() {
+  <figure class="portrait pinned">
+    <div class="wallpaper"><Aunt mood={:expectant}/></div>
+    <figcaption>
+      "Aunt Hilda"
+      <small>
+        "A retired judge. She spots every lie, but takes any truth as a compliment if she can."
+      </small>
+    </figcaption>
+  </figure>
 }
