@@ -1,6 +1,8 @@
+import ./recital
 import ./views/brief { Facts, Hopes }
 import ./views/masthead { Masthead }
 import ./views/note { Note }
+import ./views/parlour { Parlour }
 import ./views/photos { Gift, Portrait }
 import ./views/tray { Tray }
 
@@ -12,5 +14,6 @@ view Page() {
       <div class="audience"><Portrait/><Hopes/></div>
       <div class="desk"><Note/><Tray/></div>
     </main>
+    if recital.current is some(reading) { <Parlour reading={reading}/> }
   </div>
 }

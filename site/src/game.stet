@@ -1,16 +1,21 @@
 // The present that's being answered, and the note so far. Both are kept in the browser.
+import json { Json }
 import storage
 import ./presents/year { presents }
+import ./recital
 import ./rules/board { Board, LineIndex, line_count }
 
 live chosen = storage.slot<Text>("present", "")
 
 // For each present's id, the magnets on each line.
-live drafts = storage.slot("drafts", Map<Text, List<List<Int>>>())
+data Drafts { layouts: Map<Text, List<List<Int>>> = Map() }
+Drafts is Json
+
+live drafts = storage.slot("drafts", Drafts {})
 
 pub live round = presents.find_where(one => one.id == @chosen.value) else 0
 pub live present = presents[@round]
-pub live magnets = Board.restored(@drafts.value.get(@present.id) else [], @present.tray)
+pub live magnets = Board.restored(@drafts.value.layouts.get(@present.id) else [], @present.tray)
 
 // A magnet that's tapped in the tray goes on the end of this line.
 pub var active_line: LineIndex = 0
@@ -43,9 +48,11 @@ pub fn clear_line(line: LineIndex) {
   @active_line = line
 }
 
+pub fn post() { recital.begin(@magnets.note(), @present) }
+
 fn rearrange(change: fn(edit Board)) {
   var draft = copy @magnets
   change(edit draft)
   (id, layout) = (@present.id, draft.layout())
-  @drafts.change(it => it[id] = copy layout)
+  @drafts.change(it => it.layouts[id] = copy layout)
 }

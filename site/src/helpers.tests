@@ -27,3 +27,14 @@ pub fn write(tab: BrowserTab, sentences: [Str]) {
 pub fn line(tab: BrowserTab, index: Int) -> Text {
   tab.texts(css("#line-{index} .magnet")).join(" ")
 }
+
+// Writes a note and posts it, and doesn't wait for it to be read aloud.
+pub fn post(tab: BrowserTab, sentences: [Str]) {
+  write(tab, sentences)
+  tab.click("Post the note")
+  tab.click("Skip to the end")
+}
+
+pub fn face(tab: BrowserTab) -> Text {
+  tab.name_of(css(".stage svg")).replace("Aunt Hilda looks ", "")
+}

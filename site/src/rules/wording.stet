@@ -143,3 +143,12 @@ pub fn trouble(problem: Unreadable, words: [Word]) -> Text {
   place = if problem.at == 0 { "To begin with" } else { "After {words[problem.at - 1].text()}" }
   "{place}, she expects {problem.need.text}."
 }
+
+// A line as it would be written by hand, such as "Nobody likes it more than I".
+pub fn as_prose(words: [Word]) -> Text {
+  text = words
+    .map(word => if word == :particle(:i) { word.text() } else { word.text().lower_ascii() })
+    .join(" ")
+  initial = text.first_bytes(1)
+  initial.upper_ascii() + text[initial.size..]
+}

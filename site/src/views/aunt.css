@@ -1,4 +1,4 @@
-svg { display: block; width: 100% }
+svg { display: block; width: 100%; overflow: visible; clip-path: inset(-10% 0 0) }
 path, ellipse { transition: d 0.35s, opacity 0.5s, fill 0.4s }
 
 .head { transform-origin: 160px 250px; transition: rotate 0.5s }

@@ -72,7 +72,7 @@ view Head(is_flushed: Bool) {
     fill={if is_flushed { "#f3ae9a" } else { skin }}
   />
   for curl in -2..=2 {
-    <circle cx={160 + curl * 23} cy={96 + curl * curl * 3} r="15" fill={hair}/>
+    <circle cx={160 + curl * 23} cy={92 + curl * curl * 3} r="15" fill={hair}/>
   }
 }
 

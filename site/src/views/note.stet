@@ -12,6 +12,14 @@ pub view Note() {
     for line in 0..line_count { <Line line={line}/> }
     <footer>
       <p>"Yours truly (strictly speaking)"</p>
+      <button
+        type="button"
+        class="primary"
+        disabled={game.magnets.placed.is_empty()}
+        on.click={game.post()}
+      >
+        <Icon name={icons.mail}/>"Post the note"
+      </button>
     </footer>
   </section>
 }

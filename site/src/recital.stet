@@ -1,0 +1,60 @@
+// The reading of a note that has been posted, a word at a time.
+import ./rules/present { Present }
+import ./rules/review { Review }
+import ./rules/words { Word }
+
+const settling_time = 900ms
+const word_time = 330ms
+const reaction_time = 1700ms
+
+// `heard` has the lines that she has finished, and `words_spoken` is how far she is into the next.
+pub data Recital {
+  present: Present,
+  note: List<List<Word>>,
+  heard: Review = Review(),
+  words_spoken: Size = 0,
+  is_over: Bool = false,
+}
+
+pub var current: Recital? = none
+
+pub action begin(note: List<List<Word>>, answered: Present) {
+  restart if running
+
+  @current = Recital { present: answered, note }
+  await sleep(settling_time)
+  for line in note {
+    for _ in line {
+      if edit @current is some(recital) { recital.words_spoken += 1 }
+      await sleep(word_time)
+    }
+
+    finish_line(line)
+    await sleep(reaction_time)
+  }
+
+  conclude()
+}
+
+fn finish_line(line: [Word]) {
+  some(recital) = edit @current else return
+  recital.heard.hear(line, recital.present)
+  recital.words_spoken = 0
+}
+
+fn conclude() {
+  some(recital) = edit @current else return
+  recital.heard = Review.of(recital.note, recital.present)
+  recital.words_spoken = 0
+  recital.is_over = true
+}
+
+pub fn skip_to_end() {
+  begin.stop()
+  conclude()
+}
+
+pub fn close() {
+  begin.stop()
+  @current = none
+}

@@ -1,0 +1,49 @@
+// A line that the aunt has read, with what it claimed, what she made of it, and what it scored.
+import ../rules/facts { Fact }
+import ../rules/review { Award, Line }
+import ../rules/wording { as_prose, fond_reading, strict_reading, trouble }
+
+pub view MarkedLine(line: Line, known: [Fact]) {
+  <article>
+    <p class="sentence">"{as_prose(line.words)}."</p>
+    match line.verdict {
+      :returned(problem) => {
+        <strong class="stamp returned">"Returned"</strong>
+        <p class="remark">"{trouble(problem, line.words)} There’s no penalty."</p>
+      }
+      :lie(sentence, at) => {
+        <strong class="stamp lie">"Lie"</strong>
+        <p class="remark"><span>"It claims "</span>{strict_reading(sentence)}</p>
+        <blockquote><b>"Fact {at + 1}: "</b>{known[at].text}</blockquote>
+      }
+      :accepted(sentence) => {
+        <strong class="stamp" class.loss={line.points() < 0}>{signed(line.points())}</strong>
+        <p class="remark"><span>"It claims "</span>{strict_reading(sentence)}</p>
+        for at, award in line.awards key at { <Heard award={award}/> }
+        if line.awards.is_empty() {
+          <p class="remark"><span>"She hears "</span>"nothing that she cares about"</p>
+        }
+      }
+    }
+  </article>
+}
+
+view Heard(award: Award) {
+  live reason = if award.is_repeat {
+    ", said before"
+  } else if award.is_hoped_for {
+    ", tripled"
+  } else {
+    ""
+  }
+
+  <p class="remark heard">
+    <span>"She hears "</span>
+    "{fond_reading(award.impression)} "
+    <small>"({signed(award.points)}{@reason})"</small>
+  </p>
+}
+
+pub fn signed(points: Int) -> Text {
+  if points < 0 { "−{-points}" } else { "+{points}" }
+}

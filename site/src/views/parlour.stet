@@ -1,0 +1,77 @@
+// The aunt's parlour, where she reads the note aloud and each line is marked.
+import widgets/dialog
+import ../game
+import ../presents/year { presents }
+import ../recital { Recital }
+import ../rules/review { Outcome, score_for }
+import ./aunt { Aunt }
+import ./hearts { Hearts }
+import ./marks { MarkedLine }
+import ./reactions { mood_during, speech_during }
+
+pub view Parlour(reading: Recital) {
+  live outcome = reading.heard.outcome(reading.present.par)
+
+  <dialog.Dialog class="parlour" aria-label="Aunt Hilda reads your note" on.close={recital.close()}>
+    <div class="rooms">
+      <div class="stage wallpaper">
+        <p class="speech">{speech_during(reading)}</p>
+        <Aunt mood={mood_during(reading)} is_talking={reading.words_spoken > 0} has_note={true}/>
+      </div>
+      <div class="letter" follow={reading.heard.lines.size} role="log">
+        <h2>"Dear Aunt Hilda,"</h2>
+        for at, line in reading.heard.lines key at {
+          <MarkedLine line={line} known={reading.present.facts}/>
+        }
+      </div>
+      <div class="ending">
+        <div role="status">
+          if reading.is_over {
+            <Result outcome={@outcome} score={reading.heard.score()} par={reading.present.par}/>
+          }
+        </div>
+        <Buttons is_over={reading.is_over} has_won={@outcome.hearts > 0}/>
+      </div>
+    </div>
+  </dialog.Dialog>
+}
+
+view Result(outcome: Outcome, score: Int, par: Int) {
+  if outcome == :caught {
+    <h3>"Caught in a lie"</h3>
+    <p class="tally">"A note with a lie in it earns nothing."</p>
+  } else {
+    <h3>"She is {outcome.name} " <Hearts count={outcome.hearts}/></h3>
+    <p class="tally">
+      "{score.with_noun("point", "points")}. "
+      if outcome != :overjoyed {
+        "The next heart is at {score_for(outcome.hearts + 1, par)}."
+      } else {
+        "And not one lie."
+      }
+    </p>
+  }
+}
+
+view Buttons(is_over: Bool, has_won: Bool) {
+  live next_id = if has_won { presents.get(game.round + 1)?.id } else { none }
+
+  fn move_on(id: Str) {
+    recital.close()
+    game.open(id)
+  }
+
+  // Skip is at the other end from the buttons that replace it, so a double click can't hit both.
+  <div class="buttons" class.finished={is_over}>
+    if not is_over {
+      <button type="button" autofocus on.click={recital.skip_to_end()}>"Skip to the end"</button>
+    } else {
+      if @next_id is some(id) {
+        <button type="button" class="primary" on.click={move_on(id)}>"Next present"</button>
+      }
+      <button type="button" autofocus class.primary={@next_id is none} on.click={recital.close()}>
+        "Back to the fridge"
+      </button>
+    }
+  </div>
+}
