@@ -5,6 +5,9 @@ import ./views/note { Note }
 import ./views/parlour { Parlour }
 import ./views/photos { Gift, Portrait }
 import ./views/tray { Tray }
+import ./voice { BrowserSpeaker, Speaker }
+
+with Speaker = BrowserSpeaker {}
 
 view Page() {
   <div class="door light">

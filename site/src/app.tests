@@ -129,3 +129,34 @@ test "a reading that's walked out on doesn't leak into the next" {
   expect tab.texts(css(".sentence")) == ["Thank you."]
   expect tab.texts(css(".tally")) == ["1 point. The next heart is at 7."]
 }
+
+type FakeSpeaker { never_finishes: Bool = false }
+
+FakeSpeaker is Speaker {
+  fn say(self, _text: Str) {}
+  fn hush(self) {}
+  fn is_busy(self) -> Bool { @never_finishes }
+}
+
+test "she speaks each line and her replies, even if the voice hangs"
+    with Speaker = FakeSpeaker { never_finishes: true } {
+  tab = open_tab("/")
+  write(tab, ["THANK YOU"])
+  tab.click("Post the note")
+  wait(12s)
+  expect Speaker.say.calls.map(call => call.args.text)
+    == ["Thank you", "How nice.", "Is there nothing on the back?"]
+}
+
+test "muting her stops her at once, and lasts" with Speaker = FakeSpeaker {} {
+  tab = open_tab("/")
+  write(tab, ["THANK YOU"])
+  tab.click("Post the note")
+  wait(1s)
+  tab.click("Mute her voice")
+  expect Speaker.hush.calls.size == 1
+  tab.reload()
+  tab.click("Post the note")
+  wait(10s)
+  expect Speaker.say.calls.size == 1
+}

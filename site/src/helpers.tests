@@ -36,5 +36,5 @@ pub fn post(tab: BrowserTab, sentences: [Str]) {
 }
 
 pub fn face(tab: BrowserTab) -> Text {
-  tab.name_of(css(".stage svg")).replace("Aunt Hilda looks ", "")
+  tab.name_of(css(".stage > svg")).replace("Aunt Hilda looks ", "")
 }

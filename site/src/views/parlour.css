@@ -7,7 +7,8 @@
   height: min(39rem, 100dvh - 1rem);
 }
 
-.stage { grid-area: stage; display: flex; flex-direction: column; justify-content: end }
+.mute { position: absolute; bottom: 0.6rem; left: 0.6rem; border-radius: 50%; background: #fff; box-shadow: var(--paper-shadow) }
+.stage { position: relative; grid-area: stage; display: flex; flex-direction: column; justify-content: end }
 
 .speech {
   position: relative;

@@ -1,9 +1,11 @@
 // The aunt's parlour, where she reads the note aloud and each line is marked.
+import icons { Icon }
 import widgets/dialog
 import ../game
 import ../presents/year { presents }
 import ../recital { Recital }
 import ../rules/review { Outcome, score_for }
+import ../voice
 import ./aunt { Aunt }
 import ./hearts { Hearts }
 import ./marks { MarkedLine }
@@ -17,6 +19,15 @@ pub view Parlour(reading: Recital) {
       <div class="stage wallpaper">
         <p class="speech">{speech_during(reading)}</p>
         <Aunt mood={mood_during(reading)} is_talking={reading.words_spoken > 0} has_note={true}/>
+        <button
+          type="button"
+          class="mute icon"
+          aria-label="Mute her voice"
+          aria-pressed={voice.is_muted}
+          on.click={voice.toggle_mute()}
+        >
+          <Icon name={if voice.is_muted { icons.volume_x } else { icons.volume_2 }}/>
+        </button>
       </div>
       <div class="letter" follow={reading.heard.lines.size} role="log">
         <h2>"Dear Aunt Hilda,"</h2>
