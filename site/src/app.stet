@@ -1,22 +1,25 @@
 import ./recital
 import ./views/brief { Facts, Hopes }
+import ./views/magnet { MagnetInHand }
 import ./views/masthead { Masthead }
 import ./views/note { Note }
 import ./views/parlour { Parlour }
 import ./views/photos { Gift, Portrait }
 import ./views/tray { Tray }
 import ./voice { BrowserSpeaker, Speaker }
+import ./hand
 
 with Speaker = BrowserSpeaker {}
 
 view Page() {
-  <div class="door light">
+  <div class="door light" on.keydown.escape={hand.let_go()}>
     <Masthead/>
     <main>
       <div class="evidence"><Gift/><Facts/></div>
       <div class="audience"><Portrait/><Hopes/></div>
       <div class="desk"><Note/><Tray/></div>
     </main>
+    <MagnetInHand/>
     if recital.current is some(reading) { <Parlour reading={reading}/> }
   </div>
 }

@@ -11,6 +11,7 @@
   letter-spacing: 0.03em;
   white-space: nowrap;
   cursor: grab;
+  touch-action: none;
   user-select: none;
   transition: translate 0.1s, opacity 0.15s;
 }
@@ -18,4 +19,16 @@
 .magnet:nth-of-type(3n) { rotate: 1.3deg }
 .magnet:nth-of-type(4n + 1) { rotate: -1.4deg }
 .magnet:hover { translate: 0 -1px }
-.magnet[aria-disabled="true"] { opacity: 0.22; box-shadow: none; translate: none; cursor: default }
+.magnet[aria-disabled="true"], .magnet.lifted { opacity: 0.22; box-shadow: none; translate: none; cursor: default }
+
+.magnet.in-hand {
+  position: fixed;
+  z-index: 10;
+  display: grid;
+  place-items: center;
+  box-shadow: 1px 2px 0 #33302f, 6px 12px 12px rgb(0 0 0 / 0.3);
+  translate: -50% -70%;
+  rotate: -5deg;
+  scale: 1.12;
+  pointer-events: none;
+}

@@ -1,3 +1,5 @@
+import ../game
+import ../hand
 import ../rules/words { Word }
 
 // Magnets are tinted by their part of speech, so that the tray is quick to search.
@@ -17,4 +19,19 @@ pub view Magnet(word: Word, ...button) {
   <button type="button" class="magnet" style.background-color={tint(word)} ...>
     {word.text()}
   </button>
+}
+
+pub view MagnetInHand() {
+  at = hand.held else return
+  word = game.magnets.tray.get(at) else return
+
+  <div
+    class="magnet in-hand"
+    aria-hidden="true"
+    style.background-color={tint(word)}
+    style.left="{hand.pointer.x}px"
+    style.top="{hand.pointer.y}px"
+  >
+    {word.text()}
+  </div>
 }

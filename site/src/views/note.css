@@ -17,6 +17,7 @@ footer p { font-size: 1.2rem }
 .magnets { display: flex; flex-wrap: wrap; gap: 0.4rem 0.3rem }
 .placed, .clear { position: relative; z-index: 1 }
 .placed { animation: snap 0.14s ease-out }
+.making-room::before { content: ""; position: absolute; inset: -7px auto -9px -6px; width: 3px; background: var(--berry) }
 
 .caret {
   position: static;
@@ -35,7 +36,7 @@ footer p { font-size: 1.2rem }
 
 /* The button stretches over its whole line, behind the magnets. */
 .caret::after { content: ""; position: absolute; inset: 0; cursor: text }
-.active .caret { background: linear-gradient(var(--berry), var(--berry)) 1px / 2px 80% no-repeat; min-width: 4px }
+.caret.showing { background: linear-gradient(var(--berry), var(--berry)) 1px / 2px 80% no-repeat; min-width: 4px }
 
 .gloss { grid-column: 1 / -1; min-height: 1.15rem; margin: 0.35rem 0 0; color: var(--faint-ink); font-size: 0.83rem; font-style: italic; line-height: 1.35 }
 .gloss.readable { color: #27407c; font-style: normal }

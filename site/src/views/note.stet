@@ -1,5 +1,6 @@
 import icons { Icon }
 import ../game
+import ../hand { Landing }
 import ../rules/board { LineIndex, line_count }
 import ../rules/grammar { parse }
 import ../rules/wording { strict_reading, trouble }
@@ -27,6 +28,12 @@ pub view Note() {
 view Line(line: LineIndex) {
   live on_line = game.magnets.words_on(line)
   live is_active = game.active_line == line
+  live has_caret = if hand.held is none {
+    @is_active
+  } else {
+    hand.landing == Landing.line(line, none)
+  }
+
   live gloss = gloss_of(@on_line, game.present.gift)
 
   <div
@@ -43,12 +50,17 @@ view Line(line: LineIndex) {
           word={game.magnets.tray[at]}
           id="placed-{at}"
           class="placed"
+          class.lifted={hand.held == at}
+          class.making-room={hand.landing == Landing.line(line, at)}
           on.click={game.put_back(at)}
+          on.pointerdown={hand.press(at, event)}
+          on.keydown={hand.nudge(at, event)}
         />
       }
       <button
         type="button"
         class="caret plain"
+        class.showing={@has_caret}
         aria-label="Write sentence {line + 1}"
         aria-pressed={@is_active}
         on.click={game.choose_line(line)}

@@ -1,4 +1,5 @@
 import ../game
+import ../hand
 import ../rules/grammar { fits_so_far }
 import ./magnet { Magnet }
 
@@ -15,7 +16,9 @@ pub view Tray() {
         id="spare-{at}"
         class.fits={@fitting[at] and not is_used}
         aria-disabled={is_used}
+        class.lifted={hand.held == at}
         on.click={game.pick(at)}
+        on.pointerdown={if not is_used { hand.press(at, event) }}
       />
     }
     <button type="button" class="next" on.click={game.next_line()}>"Next sentence"</button>
