@@ -1,5 +1,6 @@
 import test_tabs { BrowserTab, becomes_true, css, open_blank_tab, open_tab, wait }
 import ./helpers { face, line, post, tap_out, write }
+import ./presents/year { presents }
 
 with test_tabs
 
@@ -230,4 +231,60 @@ test "the arrow keys move a magnet, which keeps the focus" {
   expect line(tab, 0) == "THEY WARM ARE"
   tab.press("down")
   expect line(tab, 1) == "WARM" and tab.is_focused(placed("WARM"))
+}
+
+test "the shelf keeps the hearts of the best truthful note" {
+  tab = open_tab("/")
+  post(tab, ["I HAVE NEVER SEEN SUCH SOCKS", "THEY ARE QUITE WARM"])
+  tab.click("Back to the fridge")
+
+  // This scores more, but has a lie in it. The one after it is truthful, but scores less.
+  post(tab, ["YOU ARE VERY KIND", "I LOVE THE SOCKS"])
+  tab.click("Back to the fridge")
+  tab.click("Clear sentence 1")
+  tab.click("Clear sentence 4")
+  post(tab, [])
+
+  tab.reload()
+  expect tab.count(css("#open-socks .earned")) == 2 and tab.count(css("nav .earned")) == 2
+  expect tab.texts(css(".goal"))
+    == ["These score triple. For three hearts, score 20. Your best is 15."]
+  expect tab.name_of(css(".portrait svg")) == "Aunt Hilda looks delighted"
+}
+
+test "a lie is marked on the fridge once she has caught it, and until it's mended" {
+  tab = open_tab("/")
+  write(tab, ["THEY ARE VERY WARM"])
+  expect tab.count(css(".contradicted")) == 0
+  post(tab, [])
+  tab.click("Back to the fridge")
+  expect tab.texts(css(".contradicted")) == ["They are quite warm, but not very."]
+  expect tab.texts(css("#line-0 strong")) == ["That contradicts fact 2."]
+  tab.click(placed("VERY"))
+  expect tab.count(css(".contradicted")) == 0
+}
+
+test "the whole year can be played for every heart" {
+  set_time_limit(180s)
+  tab = open_tab("/")
+  for at, present in presents {
+    if at > 0 { tab.click("Next present") }
+    for sentence in present.answer {
+      write(tab, [sentence.map(word => word.text().replace(" ", "_")).join(" ")])
+    }
+
+    post(tab, [])
+    expect face(tab) == "overjoyed"
+    expect tab.count(css("dialog aside")) == (if at == 7 { 1 } else { 0 })
+  }
+
+  expect tab.is_visible("You have won 24 of the year’s 24 hearts.")
+}
+
+test "two tabs write one note, and share its magnets" {
+  (one, other) = (open_tab("/"), open_tab("/"))
+  tap_out(one, "I")
+  tap_out(other, "LOVE")
+  tap_out(one, "YOU")
+  expect line(one, 0) == "I LOVE YOU" and line(other, 0) == "I LOVE YOU"
 }

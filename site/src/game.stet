@@ -2,7 +2,9 @@
 import json { Json }
 import storage
 import ./presents/year { presents }
+import ./progress
 import ./recital
+import ./rules/review { Review }
 import ./rules/board { Board, LineIndex, line_count }
 
 live chosen = storage.slot<Text>("present", "")
@@ -19,6 +21,16 @@ pub live magnets = Board.restored(@drafts.value.layouts.get(@present.id) else []
 
 // A magnet that's tapped in the tray goes on the end of this line.
 pub var active_line: LineIndex = 0
+
+// The latest note that was posted for each present, on this visit.
+var posted = Map<Text, Review>()
+
+// The position of the fact that a line contradicts, once she has caught it and until it's changed.
+pub fn exposed_lie(line: LineIndex) -> Size? {
+  marked = try @posted.get(@present.id)
+  same = try marked.lines.first_where(other => other.words == @magnets.words_on(line))
+  if same.verdict is :lie(_, fact) { fact } else { none }
+}
 
 pub fn open(id: Str) {
   @chosen.set(id)
@@ -48,7 +60,13 @@ pub fn clear_line(line: LineIndex) {
   @active_line = line
 }
 
-pub fn post() { recital.begin(@magnets.note(), @present) }
+pub fn post() {
+  note = @magnets.note()
+  marked = Review.of(note, @present)
+  progress.record(marked, @present)
+  @posted[@present.id] = marked
+  recital.begin(note, @present)
+}
 
 fn rearrange(change: fn(edit Board)) {
   var draft = copy @magnets

@@ -6,6 +6,7 @@ li::before { position: absolute; left: 0; color: var(--berry); font-weight: 700 
 .facts { --pin: #2f74c0; rotate: -0.6deg; background: #fff }
 .facts li::before { content: counter(list-item) "." }
 .facts li + li { border-top: 1px solid #cfe0ee }
+.contradicted { background: #ffdcdc; box-shadow: -0.5rem 0 #ffdcdc, 0.5rem 0 #ffdcdc }
 
 .hopes { --pin: #3a9a5c; rotate: -1.2deg; background: #fff1a8 }
 .hopes li { padding-block: 0.25rem }

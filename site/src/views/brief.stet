@@ -1,11 +1,17 @@
 // What the player has to go on: what's true, and what the aunt would like to be true.
 import ../game
+import ../progress
+import ../rules/board { line_count }
 
 pub view Facts() {
+  live contradicted = List.filled_by(line_count, line => game.exposed_lie(line))
+
   <section class="facts pinned" aria-labelledby="facts-title">
     <h2 id="facts-title" class="caption">"The awful truth"</h2>
     <ol>
-      for fact in game.present.facts key fact.text { <li>{fact.text}</li> }
+      for at, fact in game.present.facts key fact.text {
+        <li class.contradicted={@contradicted.has(at)}>{fact.text}</li>
+      }
     </ol>
   </section>
 }
@@ -16,6 +22,9 @@ pub view Hopes() {
     <ul>
       for hope in game.present.hopes key hope.wish { <li>{hope.wish}</li> }
     </ul>
-    <p>"These score triple."</p>
+    <p class="goal">
+      "These score triple. For three hearts, score {game.present.par}."
+      if progress.best_score(game.present) is some(best) { " Your best is {best}." }
+    </p>
   </section>
 }

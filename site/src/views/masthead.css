@@ -24,4 +24,4 @@ nav button { display: block; min-width: 0; padding: 3px; border-radius: 2px; bac
 nav button:nth-child(even) { rotate: 2deg }
 nav button:hover { scale: 1.08 }
 nav button[aria-current="true"] { box-shadow: 0 0 0 3px var(--berry), var(--paper-shadow) }
-img { display: block; width: 100%; aspect-ratio: 1 }
+img { display: block; width: 100%; aspect-ratio: 1; margin-bottom: 3px }

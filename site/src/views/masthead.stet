@@ -1,6 +1,8 @@
 // The title, and the shelf from which a present is chosen.
 import ../game
 import ../presents/year { presents }
+import ../progress
+import ./hearts { Hearts }
 
 const title = "Thank You for the Socks"
 
@@ -23,6 +25,7 @@ pub view Masthead() {
           on.click={game.open(present.id)}
         >
           <img src="/presents/{present.id}.svg" alt={present.name}/>
+          <Hearts count={progress.hearts(present)}/>
         </button>
       }
     </nav>

@@ -40,5 +40,6 @@ footer p { font-size: 1.2rem }
 
 .gloss { grid-column: 1 / -1; min-height: 1.15rem; margin: 0.35rem 0 0; color: var(--faint-ink); font-size: 0.83rem; font-style: italic; line-height: 1.35 }
 .gloss.readable { color: #27407c; font-style: normal }
+.gloss strong { color: var(--berry) }
 
 @keyframes snap { from { scale: 1.25; opacity: 0.4 } }

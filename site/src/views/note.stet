@@ -78,7 +78,12 @@ view Line(line: LineIndex) {
         <Icon name={icons.x}/>
       </button>
     }
-    <p class="gloss" class.readable={@gloss.is_readable} aria-live="polite">{@gloss.text}</p>
+    <p class="gloss" class.readable={@gloss.is_readable} aria-live="polite">
+      {@gloss.text}
+      if game.exposed_lie(line) is some(fact) {
+        <strong>" That contradicts fact {fact + 1}."</strong>
+      }
+    </p>
   </div>
 }
 

@@ -3,6 +3,7 @@ import icons { Icon }
 import widgets/dialog
 import ../game
 import ../presents/year { presents }
+import ../progress
 import ../recital { Recital }
 import ../rules/review { Outcome, score_for }
 import ../voice
@@ -13,6 +14,8 @@ import ./reactions { mood_during, speech_during }
 
 pub view Parlour(reading: Recital) {
   live outcome = reading.heard.outcome(reading.present.par)
+  live ends_the_year =
+    reading.is_over and @outcome.hearts > 0 and reading.present.id == presents.last()?.id
 
   <dialog.Dialog class="parlour" aria-label="Aunt Hilda reads your note" on.close={recital.close()}>
     <div class="rooms">
@@ -34,6 +37,7 @@ pub view Parlour(reading: Recital) {
         for at, line in reading.heard.lines key at {
           <MarkedLine line={line} known={reading.present.facts}/>
         }
+        if @ends_the_year { <Postscript/> }
       </div>
       <div class="ending">
         <div role="status">
@@ -45,6 +49,15 @@ pub view Parlour(reading: Recital) {
       </div>
     </div>
   </dialog.Dialog>
+}
+
+view Postscript() {
+  <aside>
+    <p>
+      "“I was a judge for thirty years, dear. I know exactly what you have and haven’t said, and I’ve not had such fun since I retired. Why do you think the presents are so dreadful?”"
+    </p>
+    <small>"You have won {progress.total_hearts} of the year’s {presents.size * 3} hearts."</small>
+  </aside>
 }
 
 view Result(outcome: Outcome, score: Int, par: Int) {

@@ -1,6 +1,8 @@
 // The snapshots on the fridge door.
 import ../game
+import ../progress
 import ./aunt { Aunt }
+import ./reactions { mood_after }
 
 pub view Gift() {
   <section class="gift" aria-label="The present" key={game.present.id}>
@@ -15,9 +17,12 @@ pub view Gift() {
   </section>
 }
 
+// She looks as she did after your best note about this present.
 pub view Portrait() {
+  live mood = progress.best_outcome(game.present).map(mood_after) else :expectant
+
   <figure class="portrait pinned">
-    <div class="wallpaper"><Aunt mood={:expectant}/></div>
+    <div class="wallpaper"><Aunt mood={@mood}/></div>
     <figcaption>
       "Aunt Hilda"
       <small>

@@ -3,6 +3,7 @@ import ../recital { Recital }
 import ../replies { exclamation, last_word }
 import ../rules/wording { as_prose }
 import ./aunt { Mood }
+import ../rules/review { Outcome }
 
 // Her face follows the score so far, except for a moment after a line that made no sense to her.
 pub fn mood_during(reading: Recital) -> Mood {
@@ -10,7 +11,10 @@ pub fn mood_during(reading: Recital) -> Mood {
   outcome = reading.heard.outcome(reading.present.par)
   is_reacting = reading.words_spoken == 0 and not reading.is_over
   if is_reacting and outcome != :caught and latest.awards.is_empty() { return :puzzled }
+  mood_after(outcome)
+}
 
+pub fn mood_after(outcome: Outcome) -> Mood {
   match outcome {
     :caught => :caught
     :hurt => :hurt
