@@ -1,5 +1,6 @@
 import ./recital
 import ./views/brief { Facts, Hopes }
+import ./views/help { Help }
 import ./views/magnet { MagnetInHand }
 import ./views/masthead { Masthead }
 import ./views/note { Note }
@@ -16,7 +17,7 @@ view Page() {
     <Masthead/>
     <main>
       <div class="evidence"><Gift/><Facts/></div>
-      <div class="audience"><Portrait/><Hopes/></div>
+      <div class="audience"><Portrait/><Hopes/><Help/></div>
       <div class="desk"><Note/><Tray/></div>
     </main>
     <MagnetInHand/>

@@ -1,4 +1,4 @@
-import test_tabs { BrowserTab, becomes_true, css, open_blank_tab, open_tab, wait }
+import test_tabs { BrowserTab, becomes_true, css, open_blank_tab, open_tab, role, wait }
 import ./helpers { face, line, post, tap_out, write }
 import ./presents/year { presents }
 
@@ -287,4 +287,17 @@ test "two tabs write one note, and share its magnets" {
   tap_out(other, "LOVE")
   tap_out(one, "YOU")
   expect line(one, 0) == "I LOVE YOU" and line(other, 0) == "I LOVE YOU"
+}
+
+test "a hint stays hidden until it's asked for, and is about the present in hand" {
+  tab = open_tab("/")
+  tab.click(css("#open-cake"))
+  tab.click("Hints")
+  hint = "If you can’t say what it is, say what it is NOT."
+  expect not tab.is_visible(hint)
+  tab.click("To suggest that it has kept well")
+  expect tab.is_visible(hint)
+  tab.click("Close")
+  tab.click("Rules")
+  expect tab.has_text(role(:dialog), "Each magnet can be used once.")
 }

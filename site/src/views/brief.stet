@@ -10,7 +10,7 @@ pub view Facts() {
     <h2 id="facts-title" class="caption">"The awful truth"</h2>
     <ol>
       for at, fact in game.present.facts key fact.text {
-        <li class.contradicted={@contradicted.has(at)}>{fact.text}</li>
+        <li class.contradicted={@contradicted.has(Size(at))}>{fact.text}</li>
       }
     </ol>
   </section>

@@ -15,7 +15,7 @@ figcaption { margin-top: 0.35rem; color: #27407c; font: italic 1.1rem/1.3 var(--
 .tag h2 { color: #6b3f1d; letter-spacing: 0.05em }
 .tag p { margin: 0.15rem 0 0; font: italic 1.02rem/1.22 var(--font-heading) }
 
-.portrait { --pin: #8a48a8; rotate: 2deg }
+.portrait { --pin: #8a48a8; grid-row: span 2; rotate: 2deg }
 .portrait small { display: block; margin: 0.15rem 0; color: var(--faint-ink); font: 0.8rem/1.3 var(--font-sans) }
 
 @keyframes arrive { from { opacity: 0; translate: 0 -0.8rem } }

@@ -1,0 +1,72 @@
+// The rules, and hints for the present in hand.
+import icons { Icon }
+import widgets/dialog
+import ../game
+import ../rules/wording { as_prose }
+
+type Leaflet = hints | rules
+
+pub view Help() {
+  var shown: Leaflet? = none
+
+  <div class="help">
+    <button type="button" on.click={@shown = :hints}><Icon name={icons.lightbulb}/>"Hints"</button>
+    <button type="button" on.click={@shown = :rules}><Icon name={icons.scale}/>"Rules"</button>
+  </div>
+  if @shown == Leaflet.hints {
+    <Sheet title="Hints" on.close={@shown = none}><Hints/></Sheet>
+  }
+  if @shown == Leaflet.rules {
+    <Sheet title="Rules" on.close={@shown = none}><Rules/></Sheet>
+  }
+}
+
+view Sheet(title: Str, children: view(), on.close) {
+  <dialog.Dialog class="leaflet" aria-label={title} on.close={on.close()}>
+    <div class="heading">
+      <h2>{title}</h2>
+      <button type="button" class="ghost icon" aria-label="Close" on.click={on.close()}>
+        <Icon name={icons.x}/>
+      </button>
+    </div>
+    children()
+  </dialog.Dialog>
+}
+
+view Hints() {
+  for hope in game.present.hopes key hope.wish {
+    <details>
+      <summary>"To suggest {hope.wish}"</summary>
+      <p>{hope.hint}</p>
+    </details>
+  }
+  <details>
+    <summary>"A whole note that earns three hearts"</summary>
+    <p class="answer">{game.present.answer.map(line => "{as_prose(line)}.").join(" ")}</p>
+  </details>
+}
+
+view Rules() {
+  <ul>
+    <li>
+      <b>"Write up to four sentences. "</b>
+      "Each magnet can be used once. Tap one to add it or take it back, and move it by dragging or with the arrow keys."
+    </li>
+    <li>
+      <b>"Don’t lie. "</b>
+      "A sentence is a lie only if it contradicts one of the listed facts, and one lie spoils the whole note."
+    </li>
+    <li>
+      <b>"Do mislead. "</b>
+      "She scores what she thinks you mean, from −3 to +3, and triples what she was hoping to hear about. Only your best compliment on each subject counts."
+    </li>
+    <li>
+      <b>"Mind the degrees. "</b>
+      "QUITE WARM claims more than WARM, and VERY WARM more still. OFTEN and ALWAYS work in the same way."
+    </li>
+    <li>
+      <b>"Try anything. "</b>
+      "A sentence that she can’t read is returned without penalty, and you can post as many notes as you like."
+    </li>
+  </ul>
+}
