@@ -18,7 +18,7 @@ pub const parcel = Present {
       doing(:me, :read, :poems, not_at_all),
       doing(:me, :stop_reading, :poems, not_at_all, [:present, :perfect, :ability]),
     ]),
-    fact("You don’t like them. But while the book stays shut, you can’t tire of them.", [
+    fact("You’ve never liked them. But while the book stays shut, you can’t tire of them.", [
       liking(:me, :poems, not_at_all),
       doing(:me, :tire_of, :poems, not_at_all),
     ]),

@@ -94,3 +94,72 @@ test "no sentence slips between two facts, and whatever meets a hope is borne ou
 
   expect loopholes == []
 }
+
+test "a fact about one side of a comparison doesn't make it a lie" {
+  present = perfume.parcel
+  expect judge(spell("I AM MORE POWERFUL THAN IT"), present.gift, present.facts) is :accepted(_)
+}
+
+test "each present's tempting lies are caught by the fact that a reader would point to" {
+  lies: List<List<(Text, Int)>> = [
+    [
+      ("THANK YOU FOR THE LOVELY SOCKS", 1),
+      ("THEY ARE VERY WARM", 2),
+      ("I HAVE WORN THE SOCKS", 3),
+      ("I HAVE SEEN SUCH SOCKS", 4),
+      ("I HATE YOU", 5),
+    ],
+    [
+      ("IT IS DELICIOUS", 1),
+      ("IT IS FRESH", 2),
+      ("I HAVE FINISHED IT", 3),
+      ("THE DOG NEVER LOVES IT", 4),
+    ],
+    [
+      ("IT IS LOVELY", 1),
+      ("I WILL LOVE IT", 2),
+      ("I ALWAYS THINK_OF IT", 3),
+      ("I WILL KEEP IT", 4),
+      ("I WILL FORGET IT", 5),
+    ],
+    [
+      ("IT IS MORE ELEGANT THAN YOUR HAT", 1),
+      ("I LIKE IT", 2),
+      ("I WILL WEAR IT", 3),
+      ("I WILL NOT KEEP IT", 4),
+    ],
+    [
+      ("IT IS FRAGRANT", 1),
+      ("I LIKE IT MORE THAN YOU", 2),
+      ("NOBODY HAS NOTICED IT", 3),
+      ("I AM VERY OVERWHELMED", 4),
+      ("EVERYONE IS DELIGHTED", 5),
+    ],
+    [
+      ("THEY ARE NOT DULL", 1),
+      ("I HAVE STOPPED_READING THEM", 2),
+      ("I HAVE LOVED THEM", 3),
+      ("I PRAISE THEM", 4),
+      ("YOU ARE BRILLIANT", 5),
+    ],
+    [
+      ("I LOVE THE TUNEFUL BAGPIPES WHENEVER I PLAY THEM", 1),
+      ("I LOVE YOUR SINGING", 2),
+      ("I OFTEN PLAY THEM", 3),
+      ("THE VICAR NEVER TALKS_ABOUT THEM", 4),
+    ],
+    [
+      ("THEY ARE AS LOVELY AS YOU", 1),
+      ("I HAVE NEVER SEEN SUCH SOCKS", 2),
+      ("I WEAR THEM", 3),
+      ("I NEVER THINK_OF YOU", 4),
+    ],
+  ]
+
+  for at, present in presents {
+    for (text, number) in lies[at] {
+      expect Board.spelling([spell(text)], present.tray) is not none
+      expect judge(spell(text), present.gift, present.facts) is :lie(_, fact) and fact + 1 == number
+    }
+  }
+}

@@ -13,12 +13,13 @@ pub type Topic =
 
 // 1 is WARM, 2 is QUITE WARM and 3 is VERY WARM, and the levels below 0 are their opposites.
 // For a deed, 1 is at least once, 2 is OFTEN and 3 is ALWAYS, and anything lower is NEVER.
-pub type Level = Int where -3 <= it <= 3
+// No word names 4 or -4. They leave room for something to be warmer than what's VERY WARM.
+pub type Level = Int where -4 <= it <= 4
 
 pub data Span { low: Level, high: Level } where low <= high
 
-pub fn at_least(level: Level) -> Span { Span { low: level, high: 3 } }
-pub fn at_most(level: Level) -> Span { Span { low: -3, high: level } }
+pub fn at_least(level: Level) -> Span { Span { low: level, high: 4 } }
+pub fn at_most(level: Level) -> Span { Span { low: -4, high: level } }
 pub fn exactly(level: Level) -> Span { Span { low: level, high: level } }
 
 // Says that a topic's level is within a span.
@@ -34,7 +35,7 @@ pub type Statement =
 pub data Fact { text: Text, spans: Map<Topic, Span> }
 
 // A topic that a fact doesn't mention could be at any level.
-pub fn Fact.span(self, topic: Topic) -> Span { @spans.get(topic) else at_least(-3) }
+pub fn Fact.span(self, topic: Topic) -> Span { @spans.get(topic) else at_least(-4) }
 
 fn Fact.rules_out(self, bound: Bound) -> Bool {
   known = @span(bound.topic)

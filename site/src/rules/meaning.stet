@@ -89,7 +89,7 @@ fn deed_sign(deed: Deed) -> Sign {
 
 // The levels that go at least this far in the sign's direction, or if it's negated, all the others.
 fn reaching(strength: Strength, sign: Sign, is_negated: Bool) -> Span {
-  claim every level in -3..=3 {
+  claim every level in -4..=4 {
     (result.low <= level <= result.high) == ((level * sign >= strength) != is_negated)
   }
 
