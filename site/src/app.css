@@ -18,6 +18,6 @@ main > .desk { grid-area: desk; gap: 0.9rem }
 }
 
 @media (max-width: 48rem) {
-  .door { padding: 0.75rem 0.75rem 0 }
+  .door { padding: 0.75rem }
   main { grid-template: "evidence" "audience" "desk" / minmax(0, 1fr) }
 }

@@ -301,3 +301,19 @@ test "a hint stays hidden until it's asked for, and is about the present in hand
   tab.click("Rules")
   expect tab.has_text(role(:dialog), "Each magnet can be used once.")
 }
+
+test "the page fits a phone, and the next present starts at its top" {
+  tab = open_tab("/")
+  tab.resize(360, 700)
+  post(tab, ["I HAVE NEVER SEEN SUCH QUITE WARM SOCKS"])
+  expect not tab.overflows_horizontally(css(".letter"))
+  tab.click("Next present")
+  wait(1s)
+  expect not tab.overflows_horizontally(css("html"))
+  expect tab.bounding_box(css(".gift")).y > 0.0
+}
+
+test "random clicking breaks nothing" {
+  set_time_limit(120s)
+  open_tab("/").run_random_steps(80)
+}

@@ -54,7 +54,6 @@ task let_go_between_presents {
 }
 
 fn landing_at(point: Point) -> Landing? {
-  // The tray comes first, since on a phone it can cover the lines.
   if is_over("#tray", point) { return :tray }
 
   for line in 0..line_count {

@@ -27,8 +27,12 @@
   display: grid;
   place-items: center;
   box-shadow: 1px 2px 0 #33302f, 6px 12px 12px rgb(0 0 0 / 0.3);
-  translate: -50% -70%;
+  translate: -50% -140%;
   rotate: -5deg;
   scale: 1.12;
   pointer-events: none;
+}
+
+@media (max-width: 48rem) {
+  .magnet { padding: 0 0.4rem; font-size: 0.82rem }
 }

@@ -7,7 +7,7 @@ import ./hearts { Hearts }
 const title = "Thank You for the Socks"
 
 pub view Masthead() {
-  <header>
+  <header id="masthead">
     <hgroup>
       <h1 aria-label={title}>
         for at, letter in title.chars.list() key at { <span aria-hidden="true">"{letter}"</span> }

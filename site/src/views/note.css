@@ -25,21 +25,26 @@ footer p { font-size: 1.2rem }
   width: auto;
   min-width: 0;
   min-height: 2.1rem;
-  padding: 0;
+  padding: 0 0 0 0.5rem;
   border-radius: 0;
   background: none;
   color: var(--faint-ink);
   font: italic 1rem var(--font-heading);
   text-align: left;
-  text-indent: 0.6rem;
 }
 
 /* The button stretches over its whole line, behind the magnets. */
 .caret::after { content: ""; position: absolute; inset: 0; cursor: text }
-.caret.showing { background: linear-gradient(var(--berry), var(--berry)) 1px / 2px 80% no-repeat; min-width: 4px }
+.caret.showing { background: linear-gradient(var(--berry), var(--berry)) 1px / 2px 80% no-repeat }
 
 .gloss { grid-column: 1 / -1; min-height: 1.15rem; margin: 0.35rem 0 0; color: var(--faint-ink); font-size: 0.83rem; font-style: italic; line-height: 1.35 }
 .gloss.readable { color: #27407c; font-style: normal }
 .gloss strong { color: var(--berry) }
 
 @keyframes snap { from { scale: 1.25; opacity: 0.4 } }
+
+@media (max-width: 48rem) {
+  .note { padding-inline: 0.5rem }
+  h2 { font-size: 1.25rem }
+  footer p { font-size: 0.95rem }
+}

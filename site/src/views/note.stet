@@ -25,6 +25,12 @@ pub view Note() {
   </section>
 }
 
+live prompt = if game.round == 0 and game.magnets.placed.is_empty() {
+  "Tap or drag the magnets. Try THANK YOU FOR THE SOCKS."
+} else {
+  "Tap or drag magnets to make a sentence."
+}
+
 view Line(line: LineIndex) {
   live on_line = game.magnets.words_on(line)
   live is_active = game.active_line == line
@@ -65,7 +71,7 @@ view Line(line: LineIndex) {
         aria-pressed={@is_active}
         on.click={game.choose_line(line)}
       >
-        if @is_active and @on_line.is_empty() { "Tap or drag magnets to make a sentence" }
+        if @is_active and @on_line.is_empty() { {@prompt} }
       </button>
     </div>
     if not @on_line.is_empty() {

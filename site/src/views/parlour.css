@@ -1,5 +1,7 @@
 .parlour { width: min(60rem, 100vw - 1rem); max-width: none; max-height: none; margin: auto; padding: 0; border: 0; border-radius: 14px; overflow: hidden; background: var(--paper); color: var(--ink) }
-.parlour::backdrop { background: rgb(25 45 40 / 0.7); backdrop-filter: blur(6px) }
+
+/* This hides the fridge, where the hearts would give the ending away. */
+.parlour::backdrop { background: radial-gradient(#487a6b, #1f3d35) }
 
 .rooms {
   display: grid;
@@ -36,6 +38,7 @@ aside p { margin: 0; font: italic 1.1rem/1.3 var(--font-heading) }
 h3 { margin: 0; font: 700 1.25rem/1.3 var(--font-heading) }
 .tally { margin: 0; font-size: 0.85rem }
 .buttons { display: flex; flex-wrap: wrap; gap: 0.5rem }
+.buttons button:not(.primary) { background: #fff; box-shadow: 0 0 0 1px #d9c7a6 }
 .finished { margin-left: auto }
 
 @media (max-width: 48rem), (max-height: 32rem) {

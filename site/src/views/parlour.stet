@@ -83,6 +83,7 @@ view Buttons(is_over: Bool, has_won: Bool) {
   fn move_on(id: Str) {
     recital.close()
     game.open(id)
+    Window.scroll_to("masthead")
   }
 
   // Skip is at the other end from the buttons that replace it, so a double click can't hit both.

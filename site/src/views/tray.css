@@ -24,6 +24,6 @@ section {
 
 p { flex-basis: 100%; margin: 0; color: #1d4a3d; font-size: 0.8rem; text-align: center }
 
-@media (max-width: 48rem) and (min-height: 36rem) {
-  section { position: sticky; z-index: 2; bottom: 0; gap: 0.4rem 0.3rem; margin-inline: -0.75rem; padding-inline: 0.4rem; border-radius: 14px 14px 0 0 }
+@media (max-width: 48rem) {
+  section { gap: 0.4rem 0.3rem; padding-inline: 0.3rem }
 }
