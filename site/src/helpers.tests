@@ -38,3 +38,5 @@ pub fn post(tab: BrowserTab, sentences: [Str]) {
 pub fn face(tab: BrowserTab) -> Text {
   tab.name_of(css(".stage > svg")).replace("Aunt Hilda looks ", "")
 }
+
+pub fn placed(word: Str) -> Text { css(".placed", text: word) }

@@ -1,0 +1,73 @@
+import test_tabs { BrowserTab, css, open_blank_tab, open_tab }
+import ./helpers { line, placed, tap_out }
+
+with test_tabs
+
+// Starts to drag a magnet with the mouse, and holds it just inside the target's left edge.
+fn carry(tab: BrowserTab, magnet: Str, target: Str) {
+  tab.point_at(magnet, 15.0, 15.0)
+  tab.pointer_down()
+  tab.point_at(css(".note h2"), 5.0, 5.0)
+  tab.point_at(target, 5.0, 15.0)
+}
+
+test "magnets are dragged into a sentence, along it, to another, and back to the tray" {
+  tab = open_tab("/")
+  tab.resize(1280, 800)
+  tap_out(tab, "ARE THEY WARM")
+  carry(tab, css("#tray .magnet", text: "QUITE"), placed("WARM"))
+  expect tab.texts(css(".making-room")) == ["WARM"]
+  tab.pointer_up()
+  carry(tab, placed("THEY"), placed("ARE"))
+  tab.pointer_up()
+  expect line(tab, 0) == "THEY ARE QUITE WARM"
+
+  carry(tab, placed("QUITE"), css("#line-2"))
+  tab.pointer_up()
+  carry(tab, placed("WARM"), css("#tray"))
+  tab.pointer_up()
+  expect [line(tab, 0), line(tab, 2)] == ["THEY ARE", "QUITE"]
+}
+
+test "a drag changes nothing if it's cancelled, dropped in place, or dropped off the note" {
+  tab = open_tab("/")
+  tab.resize(1280, 800)
+  tap_out(tab, "THEY ARE WARM")
+  carry(tab, placed("ARE"), css("#line-2"))
+  expect tab.count(css(".in-hand")) == 1
+  tab.press("escape")
+  tab.pointer_up()
+  for target in [placed("ARE"), css(".facts")] {
+    carry(tab, placed("ARE"), target)
+    tab.pointer_up()
+  }
+
+  expect line(tab, 0) == "THEY ARE WARM"
+  expect tab.count(css(".in-hand")) == 0
+}
+
+test "a finger can tap a magnet or drag it" {
+  tab = open_blank_tab()
+  tab.add_touch_screen()
+  tab.resize(1280, 800)
+  tab.visit("/")
+  tab.tap(css("#tray .magnet", text: "WARM"))
+  tab.finger_down(css("#tray .magnet", text: "VERY"), 15.0, 15.0)
+  tab.finger_move(css("#line-3"), 50.0, 15.0)
+  tab.finger_move(placed("WARM"), 5.0, 15.0)
+  tab.finger_up()
+  expect line(tab, 0) == "VERY WARM"
+}
+
+test "the arrow keys move a magnet, which keeps the focus" {
+  tab = open_tab("/")
+  tap_out(tab, "WARM THEY ARE")
+  tab.press_in(placed("WARM"), "right")
+  tab.press("right")
+  tab.press("right")
+  expect line(tab, 0) == "THEY ARE WARM"
+  tab.press("left")
+  expect line(tab, 0) == "THEY WARM ARE"
+  tab.press("down")
+  expect line(tab, 1) == "WARM" and tab.is_focused(placed("WARM"))
+}

@@ -1,0 +1,116 @@
+import test_tabs { becomes_true, css, open_tab, wait }
+import ./helpers { face, line, post, write }
+
+with test_tabs
+
+test "she reads a word at a time, and her face follows the score" {
+  tab = open_tab("/")
+  write(tab, [
+    "THANK YOU FOR THE SOCKS",
+    "I HAVE NEVER SEEN SUCH SOCKS",
+    "THEY ARE QUITE WARM",
+    "YOU ARE VERY KIND",
+  ])
+  tab.click("Post the note")
+  expect face(tab) == "expectant"
+  wait(1300ms)
+  expect tab.texts(css(".speech")) == ["“Thank you…”"]
+
+  for at, mood in ["unmoved", "pleased", "delighted", "overjoyed"] {
+    expect becomes_true(10s, () => tab.count(css(".stamp")) == at + 1)
+    expect face(tab) == mood
+  }
+
+  wait(2s)
+  expect tab.texts(css(".stamp")) == ["+2", "+9", "+6", "+3"]
+  expect tab.texts(css(".tally")) == ["20 points. And not one lie."]
+  expect tab.count(css(".ending .earned")) == 3
+  tab.click("Next present")
+  expect tab.is_visible("The dog loves it very much indeed.")
+}
+
+test "a lie is shown with the fact that it contradicts, and earns nothing" {
+  tab = open_tab("/")
+  post(tab, ["THEY ARE VERY WARM", "I HAVE NEVER SEEN SUCH SOCKS"])
+  expect tab.texts(css(".stamp")) == ["Lie", "+9"]
+  expect tab.texts(css("blockquote")) == ["Fact 2: They are quite warm, but not very."]
+  expect face(tab) == "outraged"
+  expect tab.is_visible("Caught in a lie") and not tab.is_visible("Next present")
+}
+
+test "an unreadable sentence is returned without penalty, and can be mended" {
+  tab = open_tab("/")
+  post(tab, ["THEY ARE LOVELY VERY", "I HAVE NEVER SEEN SUCH SOCKS"])
+  expect tab.texts(css(".stamp")) == ["Returned", "+9"]
+  expect tab.texts(css(".tally")) == ["9 points. The next heart is at 14."]
+  tab.click("Back to the fridge")
+  expect line(tab, 0) == "THEY ARE LOVELY VERY"
+}
+
+test "the blunt truth hurts, and each thing that she hears is itemized" {
+  tab = open_tab("/")
+  post(tab, ["I HATE THE SOCKS"])
+  expect face(tab) == "hurt"
+  tab.click("Back to the fridge")
+  post(tab, ["THEY ARE WARM", "YOU ARE KIND AND LOVELY"])
+  expect tab.texts(css(".heard")) == [
+    "She hears you don’t care for the socks (−2)",
+    "She hears the socks are rather warm (+3, tripled)",
+    "She hears your aunt is rather kind (+1)",
+    "She hears your aunt is rather lovely (+1)",
+  ]
+}
+
+test "a reading that's walked out on doesn't leak into the next" {
+  tab = open_tab("/")
+  write(tab, ["THEY ARE LOVELY", "THANK YOU"])
+  tab.click("Post the note")
+  wait(1500ms)
+  tab.press("escape")
+  tab.click("Clear sentence 1")
+  tab.click("Post the note")
+  wait(30s)
+  expect tab.texts(css(".sentence")) == ["Thank you."]
+  expect tab.texts(css(".tally")) == ["1 point. The next heart is at 7."]
+}
+
+type FakeSpeaker { never_finishes: Bool = false }
+
+FakeSpeaker is Speaker {
+  fn say(self, _text: Str) {}
+  fn hush(self) {}
+  fn is_busy(self) -> Bool { @never_finishes }
+}
+
+test "she speaks each line and her replies, even if the voice hangs"
+    with Speaker = FakeSpeaker { never_finishes: true } {
+  tab = open_tab("/")
+  write(tab, ["THANK YOU"])
+  tab.click("Post the note")
+  wait(12s)
+  expect Speaker.say.calls.map(call => call.args.text)
+    == ["Thank you", "How nice.", "Is there nothing on the back?"]
+}
+
+test "muting her stops her at once, and lasts" with Speaker = FakeSpeaker {} {
+  tab = open_tab("/")
+  write(tab, ["THANK YOU"])
+  tab.click("Post the note")
+  wait(1s)
+  tab.click("Mute her voice")
+  expect Speaker.hush.calls.size == 1
+  tab.reload()
+  tab.click("Post the note")
+  wait(10s)
+  expect Speaker.say.calls.size == 1
+}
+
+test "she's puzzled by nonsense, but only for a moment" {
+  tab = open_tab("/")
+  write(tab, ["I HAVE NEVER SEEN SUCH SOCKS", "THE SOCKS ARE KIND"])
+  tab.click("Post the note")
+  expect becomes_true(20s, () => tab.count(css(".stamp")) == 2)
+  expect face(tab) == "puzzled" and tab.is_visible("What an odd thing to say.")
+  wait(2s)
+  expect face(tab) == "pleased"
+}
