@@ -71,3 +71,27 @@ test "the arrow keys move a magnet, which keeps the focus" {
   tab.press("down")
   expect line(tab, 1) == "WARM" and tab.is_focused(placed("WARM"))
 }
+
+test "a magnet's ghost in the tray can't be tapped or dragged" {
+  tab = open_tab("/")
+  tab.resize(1280, 800)
+  tap_out(tab, "VERY")
+  tab.click("Next sentence")
+  ghost = css("#tray .magnet", text: "VERY")
+  tab.point_at(ghost, 15.0, 15.0)
+  tab.pointer_down()
+  tab.pointer_up()
+  carry(tab, ghost, css("#line-2"))
+  tab.pointer_up()
+  expect [line(tab, 0), line(tab, 1), line(tab, 2)] == ["VERY", "", ""]
+}
+
+test "a magnet can be dropped on the second row of a sentence that wraps" {
+  tab = open_tab("/")
+  tab.resize(360, 1800)
+  tap_out(tab, "I HAVE NEVER SEEN SUCH QUITE LOVELY SOCKS")
+  expect tab.bounding_box(placed("SOCKS")).y > tab.bounding_box(placed("HAVE")).y + 30.0
+  carry(tab, css("#tray .magnet", text: "WARM"), placed("SOCKS"))
+  tab.pointer_up()
+  expect line(tab, 0) == "I HAVE NEVER SEEN SUCH QUITE LOVELY WARM SOCKS"
+}

@@ -114,3 +114,20 @@ test "she's puzzled by nonsense, but only for a moment" {
   wait(2s)
   expect face(tab) == "pleased"
 }
+
+test "a second compliment on one subject only adds what's new" {
+  tab = open_tab("/")
+  tab.click(css("#open-more-socks"))
+  post(tab, ["I LOVE YOU", "I LOVE YOU DEARLY"])
+  expect tab.texts(css(".heard small")) == ["(+6, tripled)", "(+3, said before)"]
+}
+
+test "she stops talking when you leave" with Speaker = FakeSpeaker {} {
+  tab = open_tab("/")
+  write(tab, ["THANK YOU"])
+  tab.click("Post the note")
+  wait(1s)
+  tab.press("escape")
+  wait(10s)
+  expect Speaker.hush.calls.size == 1 and Speaker.say.calls.size == 1
+}
