@@ -20,7 +20,7 @@ pub const parcel = Present {
     ]),
     fact("You’ve never liked them. But while the book stays shut, you can’t tire of them.", [
       liking(:me, :poems, not_at_all),
-      doing(:me, :tire_of, :poems, not_at_all),
+      doing(:me, :tire_of, :poems, not_at_all, [:present, :perfect, :ability]),
     ]),
     fact("You can’t say a single word in their praise.", [
       doing(:me, :praise, :poems, not_at_all, [:present, :ability]),

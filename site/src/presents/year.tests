@@ -1,11 +1,12 @@
 import ../rules/board { Board }
-import ../rules/facts { Fact, Statement }
+import ../rules/facts { Fact }
 import ../rules/grammar { fits_so_far, parse }
 import ../rules/impressions { impressions }
 import ../rules/meaning { statements }
 import ../rules/review { Review }
 import ../rules/verdict { judge }
 import ../rules/words { Word, spell, write_out }
+import ./helpers { bears_out }
 
 test "every tray can spell a truthful note that meets every hope and earns every heart" {
   for present in presents {
@@ -61,16 +62,6 @@ fn all_facts_as_one(present: Present) -> Fact {
   whole
 }
 
-fn bears_out(known: Fact, statement: Statement) -> Bool {
-  match statement {
-    :within(bound) => bound.span.low <= known.span(bound.topic).low
-      and known.span(bound.topic).high <= bound.span.high
-    :either(one, other) => bears_out(known, :within(one)) or bears_out(known, :within(other))
-    :above(higher, lower) => known.span(higher).low > known.span(lower).high
-    :not_below(higher, lower) => known.span(higher).low >= known.span(lower).high
-  }
-}
-
 // She checks one fact at a time, so a falsehood could hide between two facts, or where there's
 // none.
 test "no sentence slips between two facts, and whatever meets a hope is borne out by them" {
@@ -100,6 +91,11 @@ test "a fact about one side of a comparison doesn't make it a lie" {
   expect judge(spell("I AM MORE POWERFUL THAN IT"), present.gift, present.facts) is :accepted(_)
 }
 
+test "repeating a fact's lesser clause is no lie" {
+  expect judge(spell("I HAVE TASTED IT"), :cake, cake.parcel.facts) is :accepted(_)
+  expect judge(spell("YOU LOVE THEM"), :bagpipes, bagpipes.parcel.facts) is :accepted(_)
+}
+
 test "each present's tempting lies are caught by the fact that a reader would point to" {
   lies: List<List<(Text, Int)>> = [
     [
@@ -107,6 +103,7 @@ test "each present's tempting lies are caught by the fact that a reader would po
       ("THEY ARE VERY WARM", 2),
       ("I HAVE WORN THE SOCKS", 3),
       ("I HAVE SEEN SUCH SOCKS", 4),
+      ("I HAVE WORN SUCH SOCKS", 4),
       ("I HATE YOU", 5),
     ],
     [

@@ -1,0 +1,26 @@
+import ../rules/facts { Fact, Span, Statement }
+
+// Whether a statement has to be true, given what's known.
+pub fn bears_out(known: Fact, statement: Statement) -> Bool {
+  match statement {
+    :within(bound) => bound.span.low <= known.span(bound.topic).low
+      and known.span(bound.topic).high <= bound.span.high
+    :either(one, other) => bears_out(known, :within(one)) or bears_out(known, :within(other))
+    :above(higher, lower) => known.span(higher).low > known.span(lower).high
+    :not_below(higher, lower) => known.span(higher).low >= known.span(lower).high
+  }
+}
+
+// Adds to what's known each statement that's about just one topic. This is none if they clash.
+pub fn narrowed(known: Fact, claimed: [Statement]) -> Fact? {
+  var whole = copy known
+  for statement in claimed {
+    :within(bound) = statement else continue
+    so_far = whole.span(bound.topic)
+    (low, high) = (max(so_far.low, bound.span.low), min(so_far.high, bound.span.high))
+    if low > high { return none }
+    whole.spans[bound.topic] = Span { low, high }
+  }
+
+  whole
+}
