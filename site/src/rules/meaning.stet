@@ -5,13 +5,33 @@ import ./words { Sign, Thing }
 
 pub const living_things: List<Thing> = Thing.all.filter(thing => thing.is_alive())
 
-// A sentence claims all of these at once.
-pub fn statements(sentence: Sentence) -> List<Statement> {
-  claimed = one_by_one(sentence.remark).map(remark => statement(remark, sentence.condition))
+// A part of a sentence that can be true or false.
+pub data Assertion { remark: Remark, condition: Deed? = none }
+
+// Both what the player is told that a sentence claims and what it's judged on come from this list.
+pub fn assertions(sentence: Sentence) -> List<Assertion> {
+  // No adjective goes unjudged, wherever it stands.
+  claim every aside in sentence.asides { result.has(Assertion { remark: :description(aside) }) }
 
   // The condition doesn't cover an aside: THE LOVELY SOCKS are said to be lovely come what may.
-  asides = sentence.asides.flat_map(aside => one_by_one(:description(aside)))
-  claimed + asides.map(remark => statement(remark, none))
+  var asserted = sentence.asides.map(aside => Assertion { remark: :description(aside) })
+  if sentence.remark is not :thanks(_, _) {
+    asserted.insert(0, Assertion { remark: sentence.remark, condition: sentence.condition })
+  }
+
+  asserted
+}
+
+// A sentence claims all of these at once.
+pub fn statements(sentence: Sentence) -> List<Statement> {
+  // Bare thanks claim nothing, and every other sentence claims something.
+  claim result.is_empty() == (sentence.remark is :thanks(_, _) and sentence.asides.is_empty())
+
+  assertions(sentence).flat_map(assertion => assertion.statements())
+}
+
+fn Assertion.statements(self) -> List<Statement> {
+  one_by_one(@remark).map(remark => statement(remark, @condition))
 }
 
 // What's said of everyone is said of each living thing, apart from a rival that they're compared

@@ -56,6 +56,12 @@ test "whoever can't do a thing at all can't do it enough" {
   expect true_at("I CANNOT PRAISE THEM ENOUGH", praising) == [-3, -2, -1, 0, 1, 2]
 }
 
+test "thanks are no lie, even if a fact were to say that you never give them" {
+  thanking = Topic.doing(:me, :thank, :aunt, :present)
+  expect true_at("THANK YOU", thanking) == any_level
+  expect true_at("THANK YOU VERY MUCH FOR THE SOCKS", thanking) == any_level
+}
+
 test "an adjective makes its claim even inside thanks" {
   expect true_at("THANK YOU FOR THE SOCKS", warmth) == any_level
   expect true_at("THANK YOU FOR THE WARM SOCKS", warmth) == [1, 2, 3]

@@ -1,31 +1,27 @@
 // Puts what the grammar has worked out into plain English for the player.
 import ./impressions { Impression }
+import ./meaning { Assertion, assertions }
 import ./reader { Unreadable }
 import ./sentence { Comparison, Deed, Description, Remark, Sentence }
 import ./words { Adjective, Quality, Thing, Word }
 
+const claims_nothing = "nothing, since thanks are neither true nor false"
+
 // What a sentence strictly claims, such as "you have never seen anything like the socks".
 pub fn strict_reading(sentence: Sentence) -> Text {
-  var parts = sentence.asides.map(aside => describe(aside))
-  if restate(sentence.remark) is some(main) {
-    parts.insert(0, match sentence.condition {
-      some(deed) => "either {recount(Deed { ..deed, frequency: :never })}, or {main}"
-      none => main
-    })
-  }
-
-  if parts.is_empty() {
-    "nothing, since thanks are neither true nor false"
-  } else {
-    parts.join("; and ")
-  }
+  parts = assertions(sentence).map(assertion => spell_out(assertion))
+  if parts.is_empty() { claims_nothing } else { parts.join("; and ") }
 }
 
-fn restate(remark: Remark) -> Text? {
+fn spell_out(assertion: Assertion) -> Text {
+  deed = assertion.condition else return restate(assertion.remark)
+  "either {recount(Deed { ..deed, frequency: :never })}, or {restate(assertion.remark)}"
+}
+
+fn restate(remark: Remark) -> Text {
   match remark {
-    :thanks(_, _) => none
     :description(description) => describe(description)
-    :deed(deed) => recount(deed)
+    :deed(deed) | :thanks(deed, _) => recount(deed)
     :likeness(description, comparison) => {
       relation = relation_words(comparison, description.is_negated)
       "{with_be(description.thing)} {relation} {gloss(description.adjective)} than {comparison.rival.label}"

@@ -19,6 +19,7 @@ test "the strict reading spells out how little is claimed" {
   expect strictly("THE DOG DOES NOT HATE YOU") == "the dog does not hate your aunt"
   expect strictly("I CANNOT PRAISE THEM ENOUGH")
     == "you can’t praise the socks fully, or perhaps at all"
+  expect strictly("THANK YOU") == "nothing, since thanks are neither true nor false"
   expect strictly("THANK YOU FOR THE LOVELY SOCKS") == "the socks are lovely"
   expect strictly("I LOVE THE WARM SOCKS WHENEVER I WEAR THEM")
     == "either you never wear the socks, or you love the socks; and the socks are warm"
