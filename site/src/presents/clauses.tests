@@ -4,7 +4,7 @@ import ../rules/facts { Bound, Fact, Statement, Topic, at_most }
 import ../rules/grammar { parse }
 import ../rules/meaning { statements }
 import ../rules/words { Adjective, Form, Thing, spell }
-import ./helpers { bears_out, narrowed }
+import ./helpers { bears_out, narrowed, nothing_known }
 import ./year { presents }
 
 // Write `says` from the English, without looking at the formal meaning. It may use any word, in the
@@ -244,8 +244,7 @@ test "a fact means no more than its English says" {
   for at, fact in present.facts {
     restated = restatements[round][at]
     claimed = (restated.says + restated.ties_at).flat_map(text => claimed_by(text, present.gift))
-    said =
-      narrowed(Fact { text: "", spans: Map() }, claimed) else panic("{fact.text} can't be true")
+    said = narrowed(nothing_known, claimed) else panic("{fact.text} can't be true")
     differing = (fact.spans.keys() + said.spans.keys()).filter(topic => {
       (meant, worded) = (fact.span(topic), said.span(topic))
       as_worded(topic, meant.low) != as_worded(topic, worded.low)

@@ -1,5 +1,7 @@
 import ../rules/facts { Fact, Span, Statement }
 
+pub const nothing_known = Fact { text: "", spans: Map() }
+
 // Whether a statement has to be true, given what's known.
 pub fn bears_out(known: Fact, statement: Statement) -> Bool {
   match statement {

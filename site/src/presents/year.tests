@@ -1,12 +1,7 @@
 import ../rules/board { Board }
-import ../rules/facts { Fact }
-import ../rules/grammar { fits_so_far, parse }
-import ../rules/impressions { impressions }
-import ../rules/meaning { statements }
 import ../rules/review { Review }
 import ../rules/verdict { judge }
-import ../rules/words { Word, spell, write_out }
-import ./helpers { bears_out }
+import ../rules/words { spell }
 
 test "every tray can spell a truthful note that meets every hope and earns every heart" {
   for present in presents {
@@ -23,67 +18,6 @@ test "every tray has NEVER, VERY and QUITE" {
   for present in presents {
     expect spell("NEVER VERY QUITE").all(word => present.tray.has(word))
   }
-}
-
-// Adds every readable sentence that starts with `words`. It leaves out asides, which would multiply
-// the count, and which claim just what a plain description does.
-fn add_sentences(edit found: List<List<Word>>, edit words: List<Word>, present: Present) {
-  is_whole = {
-    _ = parse(words, present.gift)
-    true
-  } catch _ {
-    false
-  }
-
-  if is_whole { found.push(words) }
-
-  needs_noun = words.last() is some(:particle(:the | :your | :such))
-  for at, word in present.tray {
-    is_next_copy =
-      present.tray[..at].count(other => other == word) == words.count(other => other == word)
-    is_aside = word == :particle(:and) or (needs_noun and word is not :noun(_))
-    if is_aside or not is_next_copy { continue }
-
-    words.push(word)
-    if fits_so_far(words, present.gift) { add_sentences(edit found, edit words, present) }
-    _ = words.pop()
-  }
-}
-
-fn all_facts_as_one(present: Present) -> Fact {
-  var whole = Fact { text: "", spans: Map() }
-  for listed in present.facts {
-    for topic, span in listed.spans {
-      if whole.spans.has(topic) { panic("two facts could disagree: {listed.text}") }
-      whole.spans[topic] = span
-    }
-  }
-
-  whole
-}
-
-// She checks one fact at a time, so a falsehood could hide between two facts, or where there's
-// none.
-test "no sentence slips between two facts, and whatever meets a hope is borne out by them" {
-  present = presents[each(0..presents.size)]
-  known = all_facts_as_one(present)
-  var sentences = List<List<Word>>(), start = List<Word>()
-  add_sentences(edit sentences, edit start, present)
-  expect sentences.size > 100
-
-  var loopholes = List<Text>()
-  for words in sentences {
-    :accepted(sentence) = judge(words, present.gift, present.facts) else continue
-    meets_hope =
-      impressions(sentence).any(heard => heard.flattery > 0 and present.hopes_for(heard.theme))
-    is_doubtful = statements(sentence).any(statement => {
-      known.contradicts(statement) or (meets_hope and not bears_out(known, statement))
-    })
-
-    if is_doubtful { loopholes.push(write_out(words)) }
-  }
-
-  expect loopholes == []
 }
 
 test "a fact about one side of a comparison doesn't make it a lie" {

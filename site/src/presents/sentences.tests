@@ -1,0 +1,117 @@
+// Goes through every sentence that each tray can make.
+import ../rules/facts { Fact, Statement, at_least, at_most }
+import ../rules/grammar { parse }
+import ../rules/impressions { impressions }
+import ../rules/meaning { statements }
+import ../rules/present { Present }
+import ../rules/sentence { Sentence }
+import ../rules/verdict { judge }
+import ../rules/words { Thing, Word, spell, write_out }
+import ./helpers { bears_out, narrowed, nothing_known }
+import ./shorthand { fact, quality }
+import ./year { presents }
+
+fn all_sentences(tray: [Word], gift: Thing) -> List<List<Word>> {
+  var found = List<List<Word>>(), words = List<Word>()
+  add_sentences(edit found, edit words, tray, gift)
+  found
+}
+
+// Adds every readable sentence that starts with `words`, and goes on with some of the `spare` ones.
+fn add_sentences(edit found: List<List<Word>>, edit words: List<Word>, spare: [Word], gift: Thing) {
+  {
+    _ = parse(words, gift)
+    found.push(words)
+  } catch problem {
+    if problem.at < words.size { return }
+  }
+
+  for at, word in spare {
+    if spare[..at].has(word) { continue }
+    words.push(word)
+    add_sentences(edit found, edit words, spare[..at] + spare[at + 1..], gift)
+    _ = words.pop()
+  }
+}
+
+test "the search finds lists and adjectives before a noun, and uses each magnet once" {
+  found = all_sentences(spell("THE SOCKS ARE WARM WARM AND"), :socks)
+  expect found.map(words => write_out(words))
+    == ["THE SOCKS ARE WARM", "THE SOCKS ARE WARM AND WARM", "THE WARM SOCKS ARE WARM"]
+}
+
+fn all_facts_as_one(present: Present) -> Fact {
+  var whole = copy nothing_known
+  for listed in present.facts {
+    for topic, span in listed.spans {
+      if whole.spans.has(topic) { panic("two facts could disagree: {listed.text}") }
+      whole.spans[topic] = span
+    }
+  }
+
+  whole
+}
+
+fn could_all_be_true(claimed: [Statement], known: Fact) -> Bool {
+  supposed = narrowed(known, claimed) else return false
+  not claimed.any(statement => supposed.contradicts(statement))
+}
+
+// She checks one statement against one fact at a time, so a falsehood could hide between two of
+// either. A sentence that only contradicts itself is no lie, by the rules.
+fn is_false(sentence: Sentence, known: Fact) -> Bool {
+  claimed = statements(sentence)
+  claimed.any(statement => known.contradicts(statement))
+    or (not could_all_be_true(claimed, known) and could_all_be_true(claimed, nothing_known))
+}
+
+// Whether a sentence meets a hope by saying something that the facts leave open. In THE WARM SOCKS
+// LOVE YOU, it's the warmth that meets the hope, and so it's the warmth that has to be borne out.
+fn is_bluff(sentence: Sentence, present: Present, known: Fact) -> Bool {
+  hopes_met =
+    impressions(sentence).filter(heard => heard.flattery > 0 and present.hopes_for(heard.theme))
+  var parts = sentence.asides.map(aside => Sentence {
+    remark: :description(aside),
+    condition: none,
+    asides: [],
+  })
+
+  parts.push(Sentence { ..sentence, asides: [] })
+  parts.retain(part => statements(part).all(statement => bears_out(known, statement)))
+  not hopes_met.all(heard => parts.any(part => impressions(part).has(heard)))
+}
+
+fn loopholes(sentences: [List<Word>], present: Present) -> List<Text> {
+  known = all_facts_as_one(present)
+  var found = List<Text>()
+  for words in sentences {
+    :accepted(sentence) = judge(words, present.gift, present.facts) else continue
+    if is_false(sentence, known) or is_bluff(sentence, present, known) {
+      found.push(write_out(words))
+    }
+  }
+
+  found
+}
+
+test "no sentence slips between two facts, and whatever meets a hope is borne out by them" {
+  set_time_limit(300s)
+  present = presents[each(0..presents.size)]
+  sentences = all_sentences(present.tray, present.gift)
+  expect sentences.size > 5000
+  expect loopholes(sentences, present) == []
+}
+
+fn is_loophole(text: Str, facts: List<Fact>) -> Bool {
+  not loopholes([spell(text)], Present { ..presents[0], facts }).is_empty()
+}
+
+test "the search knows each kind of loophole when it sees one" {
+  lovely_aunt = fact("", [quality(:aunt, :looks, at_least(1))])
+  hideous_hat = fact("", [quality(:hat, :looks, at_most(-1))])
+  expect is_loophole("YOUR HAT IS AS LOVELY AS YOU", [lovely_aunt, hideous_hat])
+  expect is_loophole("YOUR HAT IS AS LOVELY AS THE LOVELY DOG", [hideous_hat])
+  expect is_loophole("THANK YOU FOR THE WARM SOCKS", [])
+  expect is_loophole("THEY ARE ITCHY AND WARM", [])
+  expect not is_loophole("YOU ARE AS LOVELY AS YOUR HAT", [lovely_aunt, hideous_hat])
+}
