@@ -6,8 +6,10 @@ import ../rules/meaning { statements }
 import ../rules/present { Present }
 import ../rules/sentence { Sentence }
 import ../rules/verdict { judge }
+import ../rules/wording { strict_reading }
 import ../rules/words { Thing, Word, spell, write_out }
 import ./helpers { bears_out, narrowed, nothing_known }
+import ./player { understood }
 import ./shorthand { fact, quality }
 import ./year { presents }
 
@@ -114,4 +116,21 @@ test "the search knows each kind of loophole when it sees one" {
   expect is_loophole("THANK YOU FOR THE WARM SOCKS", [])
   expect is_loophole("THEY ARE ITCHY AND WARM", [])
   expect not is_loophole("YOU ARE AS LOVELY AS YOUR HAT", [lovely_aunt, hideous_hat])
+}
+
+test "what the page says that a sentence claims is just what it's judged on" {
+  set_time_limit(300s)
+  present = presents[each(0..presents.size)]
+  var meanings = Map<Text, List<Statement>>()
+  for words in all_sentences(present.tray, present.gift) {
+    sentence = parse(words, present.gift)
+    reading = strict_reading(sentence)
+    var shown = List<Statement>()
+    for part in reading.split_text("; and ") {
+      if not meanings.has(part) { meanings[part] = understood(part) }
+      shown += meanings[part]
+    }
+
+    expect (reading, shown) == (reading, statements(sentence))
+  }
 }
