@@ -29,5 +29,6 @@ const is_every_tray_winnable = presents.all(is_winnable)
 
 fn is_winnable(present: Present) -> Bool {
   board = Board.spelling(present.answer, present.tray) else return false
-  Review.of(board.note(), present).outcome(present.par) == :overjoyed
+  review = Review.of(board.note(), present)
+  board.note() == present.answer and review.outcome(present.par) == :overjoyed
 }

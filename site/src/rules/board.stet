@@ -1,6 +1,8 @@
 // Where each magnet is. A magnet is known by its position in the present's tray.
 import ./words { Word }
 
+part proofs/board
+
 pub const line_count = 4
 
 pub type LineIndex = Int where 0 <= it < line_count
@@ -26,12 +28,34 @@ pub fn Board.magnets_on(self, line: LineIndex) -> List<Size> {
 }
 
 pub fn Board.words_on(self, line: LineIndex) -> List<Word> {
+  claim identical(result, @written_on(line))
+
   @magnets_on(line).map(magnet => @tray[magnet])
 }
 
 // The lines that have something on them, from the top down.
 pub fn Board.note(self) -> List<List<Word>> {
-  List.filled_by(line_count, line => @words_on(line)).filter(words => not words.is_empty())
+  // The note has exactly the placed magnets' words, line by line and in order.
+  claim result == @written().filter(words => not words.is_empty())
+
+  // No word is in it more often than the tray has it.
+  claim every word: Word {
+    result.sum(words => words.count_of(word)) <= @tray.count_of(word)
+  } by {
+    no_word_is_overused(self, word)
+  }
+
+  lines = List.filled_by(line_count, line => @words_on(line))
+  prove identical(lines, @written())
+  lines.filter(words => not words.is_empty())
+}
+
+spec fn Board.written(self) -> List<List<Word>> {
+  range_list(0, line_count).map(line => @written_on(line))
+}
+
+spec fn Board.written_on(self, line: Int) -> List<Word> {
+  @placed.filter(placement => placement.line == line).map(placement => @tray[placement.magnet])
 }
 
 // Moves a magnet from wherever it is to just before another, or else to the end of the line.
@@ -55,6 +79,8 @@ pub fn Board.clear_line(edit self, line: LineIndex) {
 
 // Lays a note out in magnets, or returns none if the tray or the lines run out.
 pub fn Board.spelling(note: [List<Word>], tray: [Word]) -> Board? {
+  claim if result is some(spelled) { spelled.tray == tray }
+
   var board = Board(tray)
   for line, words in note {
     for word in words {
@@ -81,6 +107,8 @@ pub fn Board.layout(self) -> List<List<Int>> {
 // A saved layout may have been edited by hand, so this leaves out whatever isn't a magnet or a
 // line.
 pub fn Board.restored(layout: [List<Int>], tray: [Word]) -> Board {
+  claim result.tray == tray
+
   var board = Board(tray)
   for at, magnets in layout {
     line = LineIndex.of(at) else break

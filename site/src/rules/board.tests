@@ -24,6 +24,13 @@ test "a board matches a plain list for each line" (steps: List<Step>) {
     }
 
     for line in 0..line_count { expect board.magnets_on(line) == lines[line] }
+
+    // The page saves the board after each move, and what it draws and posts has been read back.
+    read_back = Board.restored(board.layout(), board.tray)
+    for line in 0..line_count { expect read_back.magnets_on(line) == lines[line] }
+    for magnet in 0..board.tray.size {
+      expect read_back.line_of(magnet) == lines.find_where(magnets => magnets.has(magnet))
+    }
   }
 }
 
