@@ -14,6 +14,17 @@ test "every tray can spell a truthful note that meets every hope and earns every
   }
 }
 
+test "an unreadable line changes nothing, wherever it's put in a note" {
+  present = presents[each(0..presents.size)]
+  at = each(0..=present.answer.size)
+  var note = copy present.answer
+  note.insert(at, present.answer[each(0..present.answer.size)] + spell("NEVER"))
+  (plain, padded) = (Review.of(present.answer, present), Review.of(note, present))
+  expect padded.lines[at].verdict is :returned(_)
+  expect padded.lines[..at] + padded.lines[at + 1..] == plain.lines
+  expect padded.score() == plain.score() and padded.outcome(present.par) == :overjoyed
+}
+
 test "every tray has NEVER, VERY and QUITE" {
   for present in presents {
     expect spell("NEVER VERY QUITE").all(word => present.tray.has(word))

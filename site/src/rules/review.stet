@@ -20,14 +20,28 @@ pub type Review { pub readonly lines: List<Line> = [], best_by_theme: Map<Theme,
 pub fn Review.new() -> Review { Review {} }
 
 pub fn Review.of(note: [List<Word>], present: Present) -> Review {
+  // Every line is judged, in order, as it was written and against this present's facts.
+  claim result.lines.size == note.size
+  claim every at, line in result.lines {
+    line.words == note[at] and line.verdict == judge(note[at], present.gift, present.facts)
+  }
+
+  // So a lie is caught wherever it stands, and a note with none is never accused.
+  claim result.has_lie() == any words in note { is_lie(words, present) }
+
   var review = Review()
   for words in note { review.hear(words, present) }
   review
 }
 
+pub spec fn is_lie(words: [Word], present: Present) -> Bool {
+  judge(words, present.gift, present.facts) is :lie(_, _)
+}
+
 pub fn Review.hear(edit self, words: [Word], present: Present) {
   spec judged = judge(words, present.gift, present.facts)
   claim @lines.size == old @lines.size + 1 and @lines[@lines.size - 1].verdict == judged
+  claim @lines[@lines.size - 1].words == words and identical(@lines[..@lines.size - 1], old @lines)
   claim @has_lie() == (old @has_lie() or judged is :lie(_, _))
 
   // There's no penalty for a line that she can't read, either now or on the lines that follow it.
@@ -85,6 +99,9 @@ pub fn Review.outcome(self, par: Par) -> Outcome {
 }
 
 pub fn truthful_outcome(score: Int, par: Par) -> Outcome {
+  // Each third of par earns a heart.
+  claim every hearts in 1..=3 { (result.hearts >= hearts) == (3 * score >= hearts * par) }
+
   if score >= score_for(3, par) { return :overjoyed }
   if score >= score_for(2, par) { return :delighted }
   if score >= score_for(1, par) { return :pleased }

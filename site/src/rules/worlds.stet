@@ -2,6 +2,9 @@
 // and the statement both to be true. A world is one way that things could be, and gives every
 // topic a level. None of this file is built into the page.
 import ./facts { Bound, Fact, Level, Statement, Topic }
+import ./meaning { statements }
+import ./verdict { judge }
+import ./words { Thing, Word }
 
 spec fn bound_holds(bound: Bound, world: fn(Topic) -> Level) -> Bool {
   bound.span.low <= world(bound.topic) <= bound.span.high
@@ -28,6 +31,18 @@ pub proof fn what_could_be_true_is_no_lie(
 ) {
   claim if fact_holds(fact, world) and statement_holds(statement, world) {
     not fact.contradicts(statement)
+  }
+}
+
+// The same goes for a whole line: it can't be true along with the fact that's shown against it.
+pub proof fn a_lie_is_false_if_its_fact_is_true(
+  words: [Word],
+  gift: Thing,
+  listed: [Fact],
+  world: fn(Topic) -> Level,
+) {
+  claim if judge(words, gift, listed) is :lie(sentence, at) and fact_holds(listed[at], world) {
+    any statement in statements(sentence) { not statement_holds(statement, world) }
   }
 }
 
