@@ -79,6 +79,14 @@ test "the shelf keeps the hearts of the best truthful note" {
   expect tab.name_of(css(".portrait svg")) == "Aunt Hilda looks delighted"
 }
 
+test "scores that were saved on an earlier visit go on the shelf" {
+  tab = open_tab("/")
+  tab.store(:local, "records", `{"best_scores":{"socks":14,"cake":14}}`)
+  tab.reload()
+  expect tab.count(css("#open-socks .earned")) == 2 and tab.count(css("#open-cake .earned")) == 1
+  expect tab.count(css("nav .earned")) == 3
+}
+
 test "a lie is marked on the fridge once she has caught it, and until it's mended" {
   tab = open_tab("/")
   write(tab, ["THEY ARE VERY WARM"])

@@ -22,6 +22,11 @@ pub const presents: List<Present> = [
   more_socks.parcel,
 ]
 
+// Notes and hearts are saved by id, so no two presents may share one.
+claim are_ids_distinct
+
+const are_ids_distinct = Set.of(presents.map(present => present.id)).size == presents.size
+
 // Every tray permits a truthful note, and one that leaves her overjoyed.
 claim is_every_tray_winnable
 
