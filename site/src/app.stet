@@ -1,4 +1,6 @@
+import ./game
 import ./recital
+import ./rules/records
 import ./views/brief { Facts, Hopes }
 import ./views/help { Help }
 import ./views/magnet { MagnetInHand }
@@ -11,6 +13,9 @@ import ./voice { BrowserSpeaker, Speaker }
 import ./hand
 
 with Speaker = BrowserSpeaker {}
+
+// No handler enters a score except by posting the note.
+claim never uses records.Records.enter except [game.post]
 
 view Page() {
   <div class="door light" on.keydown.escape={hand.let_go()}>

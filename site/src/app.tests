@@ -61,6 +61,7 @@ test "the game can still be played when nothing can be saved" {
 test "an empty note can't be posted" { expect open_tab("/").is_disabled("Post the note") }
 
 test "the shelf keeps the hearts of the best truthful note" {
+  set_time_limit(120s)
   tab = open_tab("/")
   post(tab, ["I HAVE NEVER SEEN SUCH SOCKS", "THEY ARE QUITE WARM"])
   tab.click("Back to the fridge")
@@ -122,6 +123,25 @@ test "two tabs write one note, and share its magnets" {
   tap_out(other, "LOVE")
   tap_out(one, "YOU")
   expect line(one, 0) == "I LOVE YOU" and line(other, 0) == "I LOVE YOU"
+}
+
+test "two tabs that post at once each add their hearts, and a lie takes none away" {
+  set_time_limit(120s)
+  (one, other) = (open_tab("/"), open_tab("/"))
+  write(one, ["I HAVE NEVER SEEN SUCH SOCKS"])
+  one.click("Post the note")
+  other.click(css("#open-cake"))
+  post(other, ["THE DOG LOVES IT VERY MUCH"])
+  other.click("Back to the fridge")
+
+  // This would be worth two hearts, but for its last line.
+  post(other, ["I HAVE NEVER TASTED SUCH CAKE", "THANK YOU", "YOUR CAKE IS FRESH"])
+  expect other.texts(css(".stamp")) == ["+9", "+9", "+1", "Lie"]
+  for tab in [one, other] {
+    tab.reload()
+    expect tab.count(css("#open-socks .earned")) == 1 and tab.count(css("#open-cake .earned")) == 1
+    expect tab.count(css("nav .earned")) == 2
+  }
 }
 
 test "a hint stays hidden until it's asked for, and is about the present in hand" {

@@ -1,5 +1,5 @@
 import test_tabs { becomes_true, css, open_tab, wait }
-import ./helpers { face, line, post, write }
+import ./helpers { face, line, post, spare, write }
 
 with test_tabs
 
@@ -36,6 +36,30 @@ test "a lie is shown with the fact that it contradicts, and earns nothing" {
   expect tab.texts(css("blockquote")) == ["Fact 2: They are quite warm, but not very."]
   expect face(tab) == "outraged"
   expect tab.is_visible("Caught in a lie") and not tab.is_visible("Next present")
+}
+
+test "a lie is shown with its own present's fact, even if another tab has moved on" {
+  (tab, other) = (open_tab("/"), open_tab("/"))
+  tab.click(css("#open-cake"))
+  write(tab, ["I HAVE FINISHED IT"])
+  expect tab.texts(css("#line-0 .gloss")) == ["This claims: you have finished the cake."]
+  tab.click("Post the note")
+  other.click(css("#open-clown"))
+  wait(10s)
+  expect tab.texts(css(".remark")) == ["It claims you have finished the cake"]
+  expect tab.texts(css("blockquote")) == ["Fact 3: You hate it, and you haven’t finished it."]
+}
+
+test "she reads what's on the fridge, which has a magnet once even if it was saved twice" {
+  tab = open_tab("/")
+  (they, are, warm) = (spare(tab, "THEY"), spare(tab, "ARE"), spare(tab, "WARM"))
+  (thank, you) = (spare(tab, "THANK"), spare(tab, "YOU"))
+  layout = "[[{warm}], [{thank}, {you}, {you}], [], [{they}, {are}, {warm}]]"
+  tab.store(:local, "drafts", `{"layouts": {"socks": ` + layout + "}}")
+  tab.reload()
+  expect List.filled_by(4, at => line(tab, at)) == ["", "THANK YOU", "", "THEY ARE WARM"]
+  post(tab, [])
+  expect tab.texts(css(".sentence")) == ["Thank you.", "They are warm."]
 }
 
 test "an unreadable sentence is returned without penalty, and can be mended" {
