@@ -4,7 +4,7 @@ import ../rules/grammar { parse }
 import ../rules/impressions { impressions }
 import ../rules/meaning { statements }
 import ../rules/present { Present }
-import ../rules/sentence { Sentence }
+import ../rules/sentence { Remark, Sentence }
 import ../rules/verdict { judge }
 import ../rules/wording { strict_reading }
 import ../rules/words { Thing, Word, spell, write_out }
@@ -132,5 +132,31 @@ test "what the page says that a sentence claims is just what it's judged on" {
     }
 
     expect (reading, shown) == (reading, statements(sentence))
+  }
+}
+
+fn is_denial(remark: Remark) -> Bool {
+  match remark {
+    :description(description) | :likeness(description, _) => description.is_negated
+    :deed(deed) | :preference(deed, _) | :thanks(deed, _) => deed.is_negated()
+  }
+}
+
+// A word that the grammar dropped would be neither shown nor judged, so those two would still
+// agree.
+test "the grammar drops no adjective and no denial" {
+  set_time_limit(300s)
+  present = presents[each(0..presents.size)]
+  for words in all_sentences(present.tray, present.gift) {
+    sentence = parse(words, present.gift)
+    remarks = sentence.asides.map(aside => Remark.description(aside)) + [sentence.remark]
+    var kept = List<Word>()
+    for remark in remarks {
+      if remark is (:description(one) | :likeness(one, _)) { kept.push(:adjective(one.adjective)) }
+    }
+
+    expect words.filter(word => word is :adjective(_) and not kept.has(word)) == []
+    expect (words, remarks.count(is_denial))
+      == (words, words.count(word => word is :particle(:not | :never | :nobody | :cannot)))
   }
 }

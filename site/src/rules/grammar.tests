@@ -7,6 +7,7 @@ test "SUCH turns a question about the socks into one about socks like them" {
   expect read_socks("I HAVE NEVER SEEN THE SOCKS").remark == :deed(never_seen)
   expect read_socks("I HAVE NEVER SEEN SUCH SOCKS").remark
     == :deed(Deed { ..never_seen, tense: :precedent })
+  expect read_socks("I LOVE SUCH SOCKS") == read_socks("I LOVE THE SOCKS")
 }
 
 test "every adjective is kept, wherever it stands" {
@@ -17,6 +18,9 @@ test "every adjective is kept, wherever it stands" {
     Description { thing: :socks, degree: :very, adjective: :lovely },
     Description { thing: :socks, is_negated: true, adjective: :itchy },
   ]
+
+  expect read_socks("THEY ARE WARM AND SOFT AND LOVELY").asides.map(aside => aside.adjective)
+    == [:soft, :lovely]
 }
 
 test "thanks need no subject" {
@@ -60,6 +64,20 @@ test "the grammar says where it gave up, and why" {
   expect read_socks("I LOVE YOU WARM") fails Unreadable { at: 3, need: :full_stop }
   expect read_socks("NOBODY HAS NEVER SEEN THEM") fails Unreadable { at: 2, need: :verb }
   expect read_socks("THEY ARE AS WARM AS THE SOCKS") fails Unreadable { at: 6, need: :rival }
+}
+
+test "a sentence is returned if one of its words would have to be ignored or guessed at" {
+  expect read_socks("NOBODY IS KIND AND LOVELY") fails Unreadable { at: 3, need: :full_stop }
+  expect read_socks("NOBODY CANNOT LOVE THEM") fails Unreadable { at: 1, need: :verb }
+  expect read_socks("THEY ARE AS VERY WARM AS YOU") fails Unreadable { at: 3, need: :adjective }
+  expect read_socks("I LIKE IT VERY MUCH MORE THAN YOU") fails Unreadable {
+    at: 5,
+    need: :full_stop,
+  }
+
+  expect read_socks("I HAVE LOVED THEM ENOUGH") fails Unreadable { at: 4, need: :full_stop }
+  expect read_socks("I LIKE THEM MORE THAN I") fails Unreadable { at: 5, need: :rival }
+  expect read_socks("I HAVE SEEN SUCH MOTHS") fails Unreadable { at: 4, need: :gift }
 }
 
 expect fits_so_far(spell("I HAVE NEVER"), :socks)

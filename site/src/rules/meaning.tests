@@ -81,6 +81,9 @@ test "a rival is another thing to like, or another liker" {
     == [2, 3]
   expect true_at("I LIKE THEM AS MUCH AS YOU DO", liking, [(:liking(:aunt, :socks, :present), 1)])
     == [1, 2, 3]
+  expect true_at("I LIKE YOU MORE THAN THE DOG", :liking(:me, :aunt, :present), [
+    (:liking(:me, :dog, :present), 1),
+  ]) == [2, 3]
 }
 
 test "EVERYONE and NOBODY include the writer and the dog" {
