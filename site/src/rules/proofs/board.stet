@@ -19,7 +19,6 @@ proof fn lines_add_up(board: Board, word: Word, top: Int) {
   if top > 0 {
     lines_add_up(board, word, top - 1)
     one_more_line(board.placed, board.tray, word, top - 1)
-    prove identical(range_list(0, top), range_list(0, top - 1) + [top - 1])
   }
 }
 
@@ -44,8 +43,6 @@ proof fn placed_are_among_tray(board: Board, word: Word) {
 
   spec used = board.placed.filter(placement => board.tray[placement.magnet] == word)
   spec places = range_list(0, board.tray.size).filter(magnet => board.tray[magnet] == word)
-  prove board.placed.all_distinct(placement => Int(placement.magnet))
-  prove used.all_distinct(placement => Int(placement.magnet))
   prove every placement in used {
     range_list(0, board.tray.size)[placement.magnet] == placement.magnet
   }
