@@ -18,19 +18,35 @@ It's written in Stet, whose pages are experimental. It has only been tried in Ch
 
 ## The rules, and what holds them
 
-| Rule | Proved | Only tested |
+| Rule | Proved | Where the proof stops, and it's only tested |
 |-|-|-|
-| Each magnet is used at most once. | No board has a magnet in two places, or one that isn't in its tray. | Reading the sentences off the board, and drawing it. |
-| A sentence is a lie only when it contradicts a listed fact, and that fact is shown. | A readable sentence is called a lie exactly when one of its statements contradicts a listed fact, and the verdict names such a fact. A statement contradicts a fact exactly when there's no way for both to be true. A note with a lie in it earns no hearts. | Which statements a sentence makes, that each fact's English matches its formal meaning, showing the fact, and saving the best score. |
+| Each magnet is used at most once. | No board has a magnet in two places, or one that isn't in its tray, even if it's restored from a damaged save. Its note has exactly the placed magnets' words, in order, and never more of a word than the tray does. | Where in its line a moved magnet lands, that a board comes back the same after it's saved, drawing it, and that the page posts that board's note. |
+| A sentence is a lie only when it contradicts a listed fact, and that fact is shown. | Every line of a note is judged, in order. A readable sentence is called a lie exactly when one of its statements contradicts a listed fact, and the verdict names such a fact. A statement contradicts a fact exactly when there's no way for both to be true. Thanks with no adjective make no statement, and every other sentence makes at least one. | Which statements a sentence makes, that the page's "This claims" says the same, that each fact's English matches its formal meaning, and showing the fact. |
 | A sentence that the grammar can't read is returned without penalty. | A line is returned exactly when the grammar refuses it. It leaves the score as it was, isn't a lie, and uses up no compliment. | The grammar itself. |
 | Every tray permits a truthful note. | Each present has an answer that goes on a board of its own magnets, and that the game's own judging gives three hearts. | Playing those answers on the page. |
+| A lie earns no hearts. | A note with a lie in it gets none, and leaves the best scores as they were. After any note, the shelf has the hearts that it earned, or those that it had already if that's more, and no other present's score changes. No handler enters a score except by posting. | What a truthful note scores, that posting enters the review of the note on the fridge, and saving and drawing the shelf. A saved score that's been edited by hand is believed. |
 
-What the aunt hears, what that scores, her face and everything else on the page are only tested.
-Her voice is the browser's. The tests check what she's asked to say, but nobody has listened to it.
+The proofs are about calls that return. That nothing panics or hangs is only tested, and so are what
+the aunt hears, her face and everything else on the page. Her voice is the browser's. The tests
+check what she's asked to say, but nobody has listened to it.
 
-She compares a sentence with one fact at a time. So a test also goes through every sentence that
-each tray can make, apart from those with AND or with adjectives before a noun. It checks that no
-falsehood hides between two facts, and that whatever meets one of her hopes follows from the facts.
+No proof can say what English means, so two files of tests in site/src/presents do that job.
+
+**clauses.tests** says each fact again, by hand, in words that the grammar reads. The fact's formal
+meaning has to say all of that and no more, so editing either it or the English fails the test. Levels
+that no word tells apart, such as a bad taste and a revolting one, count as the same. A fact goes
+beyond its English in two ways, and the test spells out both. It covers a neighbouring tense, so
+"you hate them" also means that you have hated them. And things that tie are given one exact level,
+which no tray has the words to dispute.
+
+**sentences.tests** goes through every sentence that each tray can make, about 250,000 in all. It
+checks that:
+
+- no falsehood hides between two facts, or between two parts of a sentence, though she compares one
+  statement with one fact at a time;
+- the part of a sentence that meets one of her hopes follows from the facts;
+- "This claims", read back by code of the test's own, gives just the statements that are judged;
+- the grammar drops no adjective and no denial.
 
 ## Where the brief was silent
 
@@ -38,6 +54,8 @@ falsehood hides between two facts, and that whatever meets one of her hopes foll
 - A returned sentence stays on the note, with the reason, so that it can be mended.
 - WARM, QUITE WARM and VERY WARM each claim more than the last. Thanks claim nothing, but the
   adjective in THANK YOU FOR THE LOVELY SOCKS does.
+- A sentence that contradicts only itself, such as THE FRESH DOG IS STALE, is no lie, since no
+  listed fact is against it.
 - Each thing that she hears is worth −3 to +3, tripled if she was hoping to hear about it. Every
   insult counts, but only the best compliment on each subject. Each third of a present's target
   earns a heart.
@@ -46,8 +64,8 @@ falsehood hides between two facts, and that whatever meets one of her hopes foll
 
 | In site/src | What it has |
 |-|-|
-| rules/ | Plain functions, with no vars or views. `grammar` reads a line, `meaning` says what it claims, `impressions` says what she hears, `verdict` and `review` judge and score it, and `board` keeps the magnets. |
-| presents/ | A file for each present, with its facts, hopes, tray and answer. To add one, list it in `year`, give it some lies in year.tests, and put its picture in site/public/presents. |
+| rules/ | Plain functions, with no vars or views. `grammar` reads a line, `meaning` says what it claims, `impressions` says what she hears, `verdict` and `review` judge and score it, `board` keeps the magnets, and `records` keeps the best scores. `worlds` and proofs/ are only for proving. |
+| presents/ | A file for each present, with its facts, hopes, tray and answer. To add one, list it in `year`, give it some lies in year.tests, restate its facts in clauses.tests, and put its picture in site/public/presents. |
 | game, hand, recital, progress, voice | The page's state. |
 | views/ | The fridge, the parlour and the aunt, each with its styles. |
 

@@ -36,6 +36,10 @@ test "a fact about one side of a comparison doesn't make it a lie" {
   expect judge(spell("I AM MORE POWERFUL THAN IT"), present.gift, present.facts) is :accepted(_)
 }
 
+test "a sentence that contradicts only itself is no lie" {
+  expect judge(spell("THE FRESH DOG IS STALE"), :cake, cake.parcel.facts) is :accepted(_)
+}
+
 test "repeating a fact's lesser clause is no lie" {
   expect judge(spell("I HAVE TASTED IT"), :cake, cake.parcel.facts) is :accepted(_)
   expect judge(spell("YOU LOVE THEM"), :bagpipes, bagpipes.parcel.facts) is :accepted(_)
