@@ -1,4 +1,4 @@
-import test_tabs { becomes_true, css, open_tab, wait }
+import test_tabs { BrowserTab, becomes_true, css, open_tab, wait }
 import ./helpers { face, line, post, spare, write }
 
 with test_tabs
@@ -36,6 +36,25 @@ test "a lie is shown with the fact that it contradicts, and earns nothing" {
   expect tab.texts(css("blockquote")) == ["Fact 2: They are quite warm, but not very."]
   expect face(tab) == "outraged"
   expect tab.is_visible("Caught in a lie") and not tab.is_visible("Next present")
+}
+
+// `is_visible` is also true of what the letter has scrolled past.
+fn is_in_sight(tab: BrowserTab, target: Str) -> Bool {
+  (box, letter) = (tab.bounding_box(target), tab.bounding_box(css(".letter")))
+  letter.y <= box.y and box.y + box.height <= letter.y + letter.height
+}
+
+test "on a phone, the fact against the first of four lines is in sight at the end" {
+  tab = open_tab("/")
+  tab.resize(375, 667)
+  post(tab, [
+    "THEY ARE VERY WARM",
+    "I HAVE NEVER SEEN SUCH SOCKS",
+    "THANK YOU FOR THE SOCKS",
+    "I LOVE YOU",
+  ])
+  wait(1s)
+  expect is_in_sight(tab, css("blockquote"))
 }
 
 test "a lie is shown with its own present's fact, even if another tab has moved on" {
