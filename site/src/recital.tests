@@ -57,6 +57,25 @@ test "on a phone, the fact against the first of four lines is in sight at the en
   expect is_in_sight(tab, css("blockquote"))
 }
 
+test "a reading ends with the lie and its fact in sight, wherever it stands and on any screen" {
+  set_time_limit(300s)
+  (width, height) = each((320, 568), (700, 380), (1280, 500))
+  tab = open_tab("/")
+  tab.resize(width, height)
+  var sentences: List<Str> = ["THANK YOU", "I LOVE YOU", "I HATE THE SOCKS"]
+  sentences.insert(each(0..=3), "THEY ARE LOVELY")
+  write(tab, sentences)
+
+  for is_skipped in [true, false] {
+    tab.click("Post the note")
+    if is_skipped { tab.click("Skip to the end") }
+    wait(20s)
+    expect is_in_sight(tab, css(".sentence", text: "They are lovely."))
+    expect is_in_sight(tab, css("blockquote"))
+    tab.click("Back to the fridge")
+  }
+}
+
 test "a lie is shown with its own present's fact, even if another tab has moved on" {
   (tab, other) = (open_tab("/"), open_tab("/"))
   tab.click(css("#open-cake"))
