@@ -76,6 +76,28 @@ test "a reading ends with the lie and its fact in sight, wherever it stands and 
   }
 }
 
+test "the letter keeps up with her on a phone, as far as the postscript" {
+  set_time_limit(120s)
+  tab = open_tab("/")
+  tab.resize(360, 600)
+  tab.click(css("#open-more-socks"))
+  write(tab, [
+    "THEY ARE AS LOVELY AS YOUR HAT",
+    "THE MOTHS LOVE THEM",
+    "I THINK_OF YOU",
+    "I LOVE YOU",
+  ])
+  tab.click("Post the note")
+  for count in 1..=4 {
+    expect becomes_true(10s, () => tab.count(css(".stamp")) == count)
+    wait(500ms)
+    expect is_in_sight(tab, css("article:last-of-type .heard"))
+  }
+
+  wait(3s)
+  expect is_in_sight(tab, css("dialog aside"))
+}
+
 test "a lie is shown with its own present's fact, even if another tab has moved on" {
   (tab, other) = (open_tab("/"), open_tab("/"))
   tab.click(css("#open-cake"))

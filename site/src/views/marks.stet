@@ -3,8 +3,8 @@ import ../rules/facts { Fact }
 import ../rules/review { Award, Line }
 import ../rules/wording { as_prose, fond_reading, strict_reading, trouble }
 
-pub view MarkedLine(line: Line, known: [Fact]) {
-  <article>
+pub view MarkedLine(line: Line, known: [Fact], ...article) {
+  <article ...>
     <p class="sentence">"{as_prose(line.words)}."</p>
     match line.verdict {
       :returned(problem) => {

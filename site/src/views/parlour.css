@@ -31,7 +31,7 @@
 
 .letter { grid-area: letter; overflow-y: auto; padding: 1.2rem 1.6rem 0.4rem }
 h2 { margin: 0; color: #27407c; font: italic 400 1.55rem/1.3 var(--font-heading) }
-aside { margin: 0.3rem 0 0.8rem; padding: 0.7rem 1rem; background: #fff1a8; box-shadow: var(--paper-shadow); rotate: -0.8deg }
+aside { margin: 0.3rem 0 0.8rem; scroll-margin: 0.8rem; padding: 0.7rem 1rem; background: #fff1a8; box-shadow: var(--paper-shadow); rotate: -0.8deg }
 aside p { margin: 0; font: italic 1.1rem/1.3 var(--font-heading) }
 
 .ending { grid-area: ending; display: flex; flex-wrap: wrap; gap: 0.6rem; align-items: center; padding: 0.9rem 1.1rem 0.9rem 1.6rem; background: #f6e9cf }

@@ -17,6 +17,20 @@ pub view Parlour(reading: Recital) {
   live ends_the_year =
     reading.is_over and @outcome.hearts > 0 and reading.present.id == presents.last()?.id
 
+  // The letter keeps up with her, and at the end goes back to the first lie, if there was one.
+  task scroll_letter {
+    restart on reading.heard.lines.size, reading.is_over
+
+    lines = reading.heard.lines
+    if reading.is_over and lines.find_where(line => line.verdict is :lie(_, _)) is some(at) {
+      Window.scroll_into_view("marked-{at}")
+    } else if @ends_the_year {
+      Window.scroll_into_view("postscript")
+    } else if not lines.is_empty() {
+      Window.scroll_into_view("marked-{lines.size - 1}")
+    }
+  }
+
   <dialog.Dialog class="parlour" aria-label="Aunt Hilda reads your note" on.close={recital.close()}>
     <div class="rooms">
       <div class="stage wallpaper">
@@ -32,10 +46,10 @@ pub view Parlour(reading: Recital) {
           <Icon name={if voice.is_muted { icons.volume_x } else { icons.volume_2 }}/>
         </button>
       </div>
-      <div class="letter" follow={reading.heard.lines.size} role="log">
+      <div class="letter" role="log">
         <h2>"Dear Aunt Hilda,"</h2>
         for at, line in reading.heard.lines key at {
-          <MarkedLine line={line} known={reading.present.facts}/>
+          <MarkedLine id="marked-{at}" line={line} known={reading.present.facts}/>
         }
         if @ends_the_year { <Postscript/> }
       </div>
@@ -52,7 +66,7 @@ pub view Parlour(reading: Recital) {
 }
 
 view Postscript() {
-  <aside>
+  <aside id="postscript">
     <p>
       "“I was a judge for thirty years, dear. I know exactly what you have and haven’t said, and I’ve not had such fun since I retired. Why do you think the presents are so dreadful?”"
     </p>
