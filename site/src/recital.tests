@@ -110,6 +110,14 @@ test "a lie is shown with its own present's fact, even if another tab has moved 
   expect tab.texts(css("blockquote")) == ["Fact 3: You hate it, and you haven’t finished it."]
 }
 
+test "the cake comes after the socks, even if another tab has opened the perfume" {
+  (tab, other) = (open_tab("/"), open_tab("/"))
+  post(tab, ["I HAVE NEVER SEEN SUCH SOCKS"])
+  other.click(css("#open-perfume"))
+  tab.click("Next present")
+  expect tab.texts(css(".gift figcaption")) == ["The fruit cake"]
+}
+
 test "she reads what's on the fridge, which has a magnet once even if it was saved twice" {
   tab = open_tab("/")
   (they, are, warm) = (spare(tab, "THEY"), spare(tab, "ARE"), spare(tab, "WARM"))
