@@ -1,5 +1,6 @@
 import test_tabs { BrowserTab, becomes_true, css, open_tab, wait }
 import ./helpers { face, line, post, spare, write }
+import ./presents/year { presents }
 
 with test_tabs
 
@@ -116,6 +117,21 @@ test "the cake comes after the socks, even if another tab has opened the perfume
   other.click(css("#open-perfume"))
   tab.click("Next present")
   expect tab.texts(css(".gift figcaption")) == ["The fruit cake"]
+}
+
+test "the parlour shows the same, and leads to the same present, whichever another tab opens" {
+  set_time_limit(120s)
+  (tab, other) = (open_tab("/"), open_tab("/"))
+  write(tab, ["I HAVE NEVER SEEN SUCH SOCKS"])
+  for opened in presents.reversed() {
+    post(tab, [])
+    undisturbed = tab.texts(css("dialog"))
+    other.click(css("#open-{opened.id}"))
+    expect tab.texts(css("dialog")) == undisturbed
+    tab.click("Next present")
+    expect tab.texts(css(".gift figcaption")) == [presents[1].name]
+    tab.click(css("#open-socks"))
+  }
 }
 
 test "she reads what's on the fridge, which has a magnet once even if it was saved twice" {
