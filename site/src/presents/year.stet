@@ -22,6 +22,12 @@ pub const presents: List<Present> = [
   more_socks.parcel,
 ]
 
+// This is none for the year's last present.
+pub fn id_after(present: Present) -> Text? {
+  at = presents.find_where(one => one.id == present.id) else panic("{present.id} isn't in the year")
+  presents.get(at + 1)?.id
+}
+
 // Notes and hearts are saved by id, so no two presents may share one.
 claim are_ids_distinct
 

@@ -2,7 +2,7 @@
 import icons { Icon }
 import widgets/dialog
 import ../game
-import ../presents/year { presents }
+import ../presents/year { id_after, presents }
 import ../progress
 import ../recital { Recital }
 import ../rules/review { Outcome, score_for }
@@ -14,6 +14,7 @@ import ./reactions { mood_during, speech_during }
 
 pub view Parlour(reading: Recital) {
   live outcome = reading.heard.outcome(reading.present.par)
+  live next_id = if @outcome.hearts > 0 { id_after(reading.present) } else { none }
   live ends_the_year =
     reading.is_over and @outcome.hearts > 0 and reading.present.id == presents.last()?.id
 
@@ -59,7 +60,7 @@ pub view Parlour(reading: Recital) {
             <Result outcome={@outcome} score={reading.heard.score()} par={reading.present.par}/>
           }
         </div>
-        <Buttons is_over={reading.is_over} has_won={@outcome.hearts > 0}/>
+        <Buttons is_over={reading.is_over} next_id={@next_id}/>
       </div>
     </div>
   </dialog.Dialog>
@@ -91,9 +92,7 @@ view Result(outcome: Outcome, score: Int, par: Int) {
   }
 }
 
-view Buttons(is_over: Bool, has_won: Bool) {
-  live next_id = if has_won { presents.get(game.round + 1)?.id } else { none }
-
+view Buttons(is_over: Bool, next_id: Text?) {
   fn move_on(id: Str) {
     recital.close()
     game.open(id)
@@ -105,10 +104,10 @@ view Buttons(is_over: Bool, has_won: Bool) {
     if not is_over {
       <button type="button" autofocus on.click={recital.skip_to_end()}>"Skip to the end"</button>
     } else {
-      if @next_id is some(id) {
+      if next_id is some(id) {
         <button type="button" class="primary" on.click={move_on(id)}>"Next present"</button>
       }
-      <button type="button" autofocus class.primary={@next_id is none} on.click={recital.close()}>
+      <button type="button" autofocus class.primary={next_id is none} on.click={recital.close()}>
         "Back to the fridge"
       </button>
     }
