@@ -57,6 +57,7 @@ test "each present's tempting lies are caught by the fact that a reader would po
     ],
     [
       ("IT IS DELICIOUS", 1),
+      ("I HAVE FINISHED SUCH CAKE", 1),
       ("IT IS FRESH", 2),
       ("I HAVE FINISHED IT", 3),
       ("THE DOG NEVER LOVES IT", 4),
