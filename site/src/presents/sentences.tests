@@ -1,5 +1,5 @@
 // Goes through every sentence that each tray can make.
-import ../rules/facts { Fact, Statement, at_least, at_most }
+import ../rules/facts { Bound, Fact, Statement, at_least, at_most }
 import ../rules/grammar { parse }
 import ../rules/impressions { impressions }
 import ../rules/meaning { statements }
@@ -7,10 +7,10 @@ import ../rules/present { Present }
 import ../rules/sentence { Remark, Sentence }
 import ../rules/verdict { judge }
 import ../rules/wording { strict_reading }
-import ../rules/words { Thing, Word, spell, write_out }
+import ../rules/words { Thing, Verb, Word, spell, write_out }
 import ./helpers { bears_out, narrowed, nothing_known }
 import ./player { understood }
-import ./shorthand { fact, quality }
+import ./shorthand { doing, fact, not_at_all, quality }
 import ./year { presents }
 
 fn all_sentences(tray: [Word], gift: Thing) -> List<List<Word>> {
@@ -59,10 +59,34 @@ fn could_all_be_true(claimed: [Statement], known: Fact) -> Bool {
   not claimed.any(statement => supposed.contradicts(statement))
 }
 
+// Nobody does the first of a pair without doing the second. She doesn't know that, so it's up to
+// each fact to cover both wherever its tray has the words.
+const prerequisites: List<(Verb, Verb)> = [
+  (:finish, :taste), (:stop_reading, :read), (:wear, :see), (:read, :see),
+  (:praise, :talk_about), (:talk_about, :think_of),
+]
+
+// What else has to be true if a statement is.
+fn consequences(statement: Statement) -> List<Statement> {
+  :within(bound) = statement else return []
+  :doing(who, verb, thing, tense) = bound.topic else return []
+  var implied = List<Statement>()
+  for (deed, needed) in prerequisites {
+    if verb == deed and bound.span.low >= 1 {
+      implied.push(:within(Bound { topic: :doing(who, needed, thing, tense), span: at_least(1) }))
+    } else if verb == needed and bound.span.high <= 0 {
+      implied.push(:within(Bound { topic: :doing(who, deed, thing, tense), span: not_at_all }))
+    }
+  }
+
+  implied
+}
+
 // She checks one statement against one fact at a time, so a falsehood could hide between two of
 // either. A sentence that only contradicts itself is no lie, by the rules.
 fn is_false(sentence: Sentence, known: Fact) -> Bool {
-  claimed = statements(sentence)
+  stated = statements(sentence)
+  claimed = stated + stated.flat_map(consequences)
   claimed.any(statement => known.contradicts(statement))
     or (not could_all_be_true(claimed, known) and could_all_be_true(claimed, nothing_known))
 }
@@ -115,6 +139,8 @@ test "the search knows each kind of loophole when it sees one" {
   expect is_loophole("YOUR HAT IS AS LOVELY AS THE LOVELY DOG", [hideous_hat])
   expect is_loophole("THANK YOU FOR THE WARM SOCKS", [])
   expect is_loophole("THEY ARE ITCHY AND WARM", [])
+  expect is_loophole("I HAVE WORN YOUR HAT", [fact("", [doing(:me, :see, :hat, not_at_all)])])
+  expect is_loophole("I HAVE NOT SEEN YOUR HAT", [fact("", [doing(:me, :wear, :hat, at_least(1))])])
   expect not is_loophole("YOU ARE AS LOVELY AS YOUR HAT", [lovely_aunt, hideous_hat])
 }
 
