@@ -15,6 +15,7 @@ pub const parcel = Present {
       quality(:cake, :taste, exactly(-3)),
       doing(:me, :taste, :cake, at_least(1)),
       doing(:me, :taste, :cake, not_at_all, [:precedent]),
+      doing(:me, :finish, :cake, not_at_all, [:precedent]),
     ]),
     fact("It’s too old to be fresh, but too full of brandy to go stale.", [
       quality(:cake, :freshness, exactly(0)),

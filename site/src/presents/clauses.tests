@@ -40,6 +40,7 @@ const cake: List<Restatement> = [
     "I HAVE TASTED IT",
     "I TASTE IT",
     "I HAVE NEVER TASTED SUCH CAKE",
+    "I HAVE NEVER FINISHED SUCH CAKE",
   ]),
   restate("It’s too old to be fresh, but too full of brandy to go stale.", [
     "IT IS NOT FRESH AND NOT STALE",
