@@ -72,6 +72,13 @@ test "the arrow keys move a magnet, which keeps the focus" {
   expect line(tab, 1) == "WARM" and tab.is_focused(placed("WARM"))
 }
 
+test "Alt+Left, which is the browser's Back, doesn't move a magnet" {
+  tab = open_tab("/")
+  tap_out(tab, "THEY ARE WARM")
+  tab.press_in(placed("WARM"), "alt+left")
+  expect line(tab, 0) == "THEY ARE WARM"
+}
+
 test "a magnet's ghost in the tray can't be tapped or dragged" {
   tab = open_tab("/")
   tab.resize(1280, 800)
