@@ -79,6 +79,18 @@ test "Alt+Left, which is the browser's Back, doesn't move a magnet" {
   expect line(tab, 0) == "THEY ARE WARM"
 }
 
+test "an arrow moves a magnet exactly when it isn't part of a shortcut" {
+  set_time_limit(120s)
+  arrow = each("left", "right", "up", "down")
+  tab = open_tab("/")
+  tab.click("Write sentence 2")
+  tap_out(tab, "THEY ARE WARM")
+  for held_too in ["ctrl+", "meta+", "alt+", "ctrl+shift+", ""] {
+    tab.press_in(placed("ARE"), "{held_too}{arrow}")
+    expect (line(tab, 1) != "THEY ARE WARM") == held_too.is_empty()
+  }
+}
+
 test "a magnet's ghost in the tray can't be tapped or dragged" {
   tab = open_tab("/")
   tab.resize(1280, 800)
