@@ -86,6 +86,9 @@ fn magnet_after(point: Point, line: LineIndex) -> Size? {
 
 // Left and right swap a magnet with its neighbour, and up and down move it to another line.
 pub fn nudge(magnet: Size, event: KeyEvent) {
+  // These are the browser's shortcuts, such as Back.
+  if event.alt or event.ctrl or event.meta { return }
+
   line = game.magnets.line_of(magnet) else return
   row = game.magnets.magnets_on(line)
   at = row.find(magnet) else return
