@@ -25,6 +25,11 @@ pub fn Records.enter(edit self, marked: Review, present: Present) {
   // The shelf has the hearts that she gave this note, unless it had more already.
   claim @hearts(present) == max(old @hearts(present), marked.outcome(present.par).hearts)
 
+  // "Your best" never goes down, and a truthful note that beats it takes its place.
+  spec best = old @best_score(present) else 0
+  spec is_better = not marked.has_lie() and marked.score() > max(best, 0)
+  claim (@best_score(present) else 0) == if is_better { marked.score() } else { best }
+
   // A note with a lie in it leaves no trace, and no note touches another present's score.
   claim if any line in marked.lines { line.verdict is :lie(_, _) } { identical(self, old self) }
   claim every id: Text {

@@ -49,6 +49,9 @@ pub fn Review.hear(edit self, words: [Word], present: Present) {
     @score() == old @score() and identical(@best_by_theme, old @best_by_theme)
   }
 
+  // Nor does such a line cost a heart.
+  claim if judged is :returned(_) { @outcome(present.par) == old @outcome(present.par) }
+
   verdict = judge(words, present.gift, present.facts)
   var awards = List<Award>()
   if verdict is :accepted(sentence) {
