@@ -16,15 +16,34 @@ and watch her face as she reads. Your notes and best scores are kept in the brow
 
 It's written in Stet, whose pages are experimental. It has only been tried in Chromium.
 
+## Questions for the owner
+
+The brief doesn't settle these.
+
+1. **Should a sentence that contradicts itself be returned?** No listed fact is against THE FRESH
+   STALE DOG LOVES IT VERY MUCH, so it's no lie, and it earns a heart.
+2. **Should I NEVER THANK YOU claim something?** Any sentence whose verb is THANK is taken for
+   thanks, and said to claim nothing. No fact is about thanking, so no verdict depends on it.
+3. **Should a fact cover only the tense that it's written in?** "You hate them" would make a lie of
+   I HAVE LOVED THE SOCKS. That tray has no LOVED, but no test would object if it were added.
+4. **Should she hear more compliments?** I WILL NEVER FORGET YOU and YOU ARE TUNEFUL score nothing.
+   OFTEN and ALWAYS add nothing to a feeling, so I WILL ALWAYS LOVE YOU scores as I LOVE YOU does.
+5. **Should a word be underlined if the tray can't finish the sentence?** It's underlined if the
+   grammar allows it, as VERY is after THANK YOU, though the socks have no MUCH.
+6. **Should each tab have its own present?** They share one, so opening a present in one tab
+   changes the fridge in the others. No note is lost by that.
+7. **Should the best note be kept, or Clear be undone?** Only the best score and the latest draft
+   are kept. Hearts that are won while storage is full are lost on a reload, after a warning.
+
 ## The rules, and what holds them
 
 | Rule | Proved | Where the proof stops, and it's only tested |
 |-|-|-|
 | Each magnet is used at most once. | No board has a magnet in two places, or one that isn't in its tray, even if it's restored from a damaged save. Its note has exactly the placed magnets' words, in order, and never more of a word than the tray does. | Where in its line a moved magnet lands, that a board comes back the same after it's saved, drawing it, and that the page posts that board's note. |
-| A sentence is a lie only when it contradicts a listed fact, and that fact is shown. | Every line of a note is judged, in order. A readable sentence is called a lie exactly when one of its statements contradicts a listed fact, and the verdict names such a fact. A statement contradicts a fact exactly when there's no way for both to be true. Thanks with no adjective make no statement, and every other sentence makes at least one. | Which statements a sentence makes, that the page's "This claims" says the same, that each fact's English matches its formal meaning, and showing the fact. |
-| A sentence that the grammar can't read is returned without penalty. | A line is returned exactly when the grammar refuses it. It leaves the score as it was, isn't a lie, and uses up no compliment. | The grammar itself. |
+| A sentence is a lie only when it contradicts a listed fact, and that fact is shown. | Every line of a note is judged, in order. A readable sentence is called a lie exactly when one of its statements contradicts a listed fact, and the verdict names such a fact. A statement contradicts a fact exactly when there's no way for both to be true. A sentence with THANK as its verb and no adjective makes no statement, and every other sentence makes at least one. | Which statements a sentence makes, that the page's "This claims" says the same, that each fact's English matches its formal meaning, and showing the fact. |
+| A sentence that the grammar can't read is returned without penalty. | A line is returned exactly when the grammar refuses it. It leaves the score and the hearts as they were, isn't a lie, and uses up no compliment. | The grammar itself. |
 | Every tray permits a truthful note. | Each present has an answer that goes on a board of its own magnets, and that the game's own judging gives three hearts. | Playing those answers on the page. |
-| A lie earns no hearts. | A note with a lie in it gets none, and leaves the best scores as they were. After any note, the shelf has the hearts that it earned, or those that it had already if that's more, and no other present's score changes. No handler enters a score except by posting. | What a truthful note scores, that posting enters the review of the note on the fridge, and saving and drawing the shelf. A saved score that's been edited by hand is believed. |
+| A lie earns no hearts. | A note with a lie in it gets none, and leaves the best scores as they were. After any note, the shelf has the hearts that it earned, or those that it had already if that's more, and no other present's score changes. No note lowers a best score, and a truthful one that beats it, and 0, takes its place. Only posting calls the function that enters a note's score. | What a truthful note scores, that posting enters the review of the note on the fridge, and saving and drawing the shelf. No claim stops new code from overwriting the saved scores, and one that's been edited by hand is believed. |
 
 The proofs are about calls that return. That nothing panics or hangs is only tested, and so are what
 the aunt hears, her face and everything else on the page. Her voice is the browser's. The tests
@@ -44,6 +63,8 @@ checks that:
 
 - no falsehood hides between two facts, or between two parts of a sentence, though she compares one
   statement with one fact at a time;
+- nor between a deed and another that it takes, as finishing a cake takes tasting it, for the pairs
+  that the test lists;
 - the part of a sentence that meets one of her hopes follows from the facts;
 - "This claims", read back by code of the test's own, gives just the statements that are judged;
 - the grammar drops no adjective and no denial.
@@ -54,8 +75,8 @@ checks that:
 - A returned sentence stays on the note, with the reason, so that it can be mended.
 - WARM, QUITE WARM and VERY WARM each claim more than the last. Thanks claim nothing, but the
   adjective in THANK YOU FOR THE LOVELY SOCKS does.
-- A sentence that contradicts only itself, such as THE FRESH DOG IS STALE, is no lie, since no
-  listed fact is against it.
+- NOT QUITE WARM means "not warm", whereas NOT VERY WARM leaves room for some warmth.
+- When a reading ends, the letter scrolls back to the first lie and its fact.
 - Each thing that she hears is worth −3 to +3, tripled if she was hoping to hear about it. Every
   insult counts, but only the best compliment on each subject. Each third of a present's target
   earns a heart.
