@@ -16,25 +16,6 @@ and watch her face as she reads. Your notes and best scores are kept in the brow
 
 It's written in Stet, whose pages are experimental. It has only been tried in Chromium.
 
-## Questions for the owner
-
-The brief doesn't settle these.
-
-1. **Should a sentence that contradicts itself be returned?** No listed fact is against THE FRESH
-   STALE DOG LOVES IT VERY MUCH, so it's no lie, and it earns a heart.
-2. **Should I NEVER THANK YOU claim something?** Any sentence whose verb is THANK is taken for
-   thanks, and said to claim nothing. No fact is about thanking, so no verdict depends on it.
-3. **Should a fact cover only the tense that it's written in?** "You hate them" would make a lie of
-   I HAVE LOVED THE SOCKS. That tray has no LOVED, but no test would object if it were added.
-4. **Should she hear more compliments?** I WILL NEVER FORGET YOU and YOU ARE TUNEFUL score nothing.
-   OFTEN and ALWAYS add nothing to a feeling, so I WILL ALWAYS LOVE YOU scores as I LOVE YOU does.
-5. **Should a word be underlined if the tray can't finish the sentence?** It's underlined if the
-   grammar allows it, as VERY is after THANK YOU, though the socks have no MUCH.
-6. **Should each tab have its own present?** They share one, so opening a present in one tab
-   changes the fridge in the others. No note is lost by that.
-7. **Should the best note be kept, or Clear be undone?** Only the best score and the latest draft
-   are kept. Hearts that are won while storage is full are lost on a reload, after a warning.
-
 ## The rules, and what holds them
 
 | Rule | Proved | Where the proof stops, and it's only tested |
@@ -71,15 +52,38 @@ checks that:
 
 ## Where the brief was silent
 
-- A note has up to four sentences. One lie spoils it, but you can post as many notes as you like.
-- A returned sentence stays on the note, with the reason, so that it can be mended.
-- WARM, QUITE WARM and VERY WARM each claim more than the last. Thanks claim nothing, but the
-  adjective in THANK YOU FOR THE LOVELY SOCKS does.
-- NOT QUITE WARM means "not warm", whereas NOT VERY WARM leaves room for some warmth.
-- When a reading ends, the letter scrolls back to the first lie and its fact.
+What a sentence claims:
+
+- WARM, QUITE WARM and VERY WARM each claim more than the last. NOT QUITE WARM means "not warm",
+  whereas NOT VERY WARM leaves room for some warmth.
+- A sentence is thanks when I, or no subject, THANK YOU without a denial, in any tense. So is I
+  CANNOT THANK YOU ENOUGH. Thanks claim nothing, but the adjective in THANK YOU FOR THE LOVELY SOCKS
+  does.
+- Any other sentence with THANK claims what it says, including what the thanks would be FOR.
+- A fact covers only the times that its English states or plainly implies. "You hate them" says
+  nothing about the past, but "You haven't worn them" rules out I WEAR THEM.
+- A sentence that contradicts only itself is neither a lie nor returned.
+
+What she hears, which never changes what a sentence claims:
+
 - Each thing that she hears is worth −3 to +3, tripled if she was hoping to hear about it. Every
   insult counts, but only the best compliment on each subject. Each third of a present's target
   earns a heart.
+- Forgetting her is scored as forgetting a present is, under the same subject as thinking of her.
+- WARM, said of her, is heard as KIND, under the same subject. YOU ARE TUNEFUL scores nothing.
+- ALWAYS makes LIKE, LOVE or HATE sound one point stronger, up to 3 either way. It adds nothing to a
+  comparison, and OFTEN adds nothing to a feeling.
+
+On the page:
+
+- A note has up to four sentences. One lie spoils it, but you can post as many notes as you like.
+- A returned sentence stays on the note, with the reason, so that it can be mended.
+- Underlining follows the grammar alone, even if the tray can't finish the sentence.
+- When a reading ends, the letter scrolls back to the first lie and its fact.
+- Tabs share one present, so opening a present in one changes the fridge in the others.
+- Each present's best score and latest draft are what's kept. Clear can't be undone.
+- Nothing that a player does on the page lowers a best score or takes a heart off the shelf. If the
+  browser's storage is full, the page warns that it can't save, and new hearts last until a reload.
 
 ## The code
 
