@@ -1,4 +1,6 @@
 import ../rules/facts { Fact, Span, Statement }
+import ../rules/grammar { parse }
+import ../rules/words { Thing, Word }
 
 pub const nothing_known = Fact { text: "", spans: Map() }
 
@@ -25,4 +27,27 @@ pub fn narrowed(known: Fact, claimed: [Statement]) -> Fact? {
   }
 
   whole
+}
+
+pub fn all_sentences(tray: [Word], gift: Thing) -> List<List<Word>> {
+  var found = List<List<Word>>(), words = List<Word>()
+  add_sentences(edit found, edit words, tray, gift)
+  found
+}
+
+// Adds every readable sentence that starts with `words`, and goes on with some of the `spare` ones.
+fn add_sentences(edit found: List<List<Word>>, edit words: List<Word>, spare: [Word], gift: Thing) {
+  {
+    _ = parse(words, gift)
+    found.push(words)
+  } catch problem {
+    if problem.at < words.size { return }
+  }
+
+  for at, word in spare {
+    if spare[..at].has(word) { continue }
+    words.push(word)
+    add_sentences(edit found, edit words, spare[..at] + spare[at + 1..], gift)
+    _ = words.pop()
+  }
 }

@@ -7,34 +7,11 @@ import ../rules/present { Present }
 import ../rules/sentence { Remark, Sentence }
 import ../rules/verdict { judge }
 import ../rules/wording { strict_reading }
-import ../rules/words { Thing, Verb, Word, spell, write_out }
-import ./helpers { bears_out, narrowed, nothing_known }
+import ../rules/words { Verb, Word, spell, write_out }
+import ./helpers { all_sentences, bears_out, narrowed, nothing_known }
 import ./player { understood }
 import ./shorthand { doing, fact, not_at_all, quality }
 import ./year { presents }
-
-fn all_sentences(tray: [Word], gift: Thing) -> List<List<Word>> {
-  var found = List<List<Word>>(), words = List<Word>()
-  add_sentences(edit found, edit words, tray, gift)
-  found
-}
-
-// Adds every readable sentence that starts with `words`, and goes on with some of the `spare` ones.
-fn add_sentences(edit found: List<List<Word>>, edit words: List<Word>, spare: [Word], gift: Thing) {
-  {
-    _ = parse(words, gift)
-    found.push(words)
-  } catch problem {
-    if problem.at < words.size { return }
-  }
-
-  for at, word in spare {
-    if spare[..at].has(word) { continue }
-    words.push(word)
-    add_sentences(edit found, edit words, spare[..at] + spare[at + 1..], gift)
-    _ = words.pop()
-  }
-}
 
 test "the search finds lists and adjectives before a noun, and uses each magnet once" {
   found = all_sentences(spell("THE SOCKS ARE WARM WARM AND"), :socks)

@@ -1,0 +1,87 @@
+// Holds the verdicts steady while the grammar, the meanings and the facts are worked on.
+import codec
+import sha256
+import ../rules/verdict { judge }
+import ../rules/words { Word, spell, write_out }
+import ./helpers { all_sentences }
+import ./year { presents }
+
+// What every sentence of a tray has been judged to be. `counts` has how many are accepted, and then
+// how many are lies against each fact, and `digest` changes if any one verdict does. The trays are
+// written out, so that a present can be given a new magnet without disturbing these.
+data Settled { id: Text, tray: List<Word>, counts: List<Int>, digest: Text }
+
+const settled: List<Settled> = [
+  Settled {
+    id: "socks",
+    tray: spell("I I YOU YOU THEY SOCKS SOCKS ARE ARE HAVE THANK LOVE HATE SEEN WORN")
+      + spell("LOVELY WARM KIND NEVER QUITE VERY THE SUCH FOR AND"),
+    counts: [3761, 30923, 1261, 96, 48, 3],
+    digest: "51176434498cdb8e",
+  },
+  Settled {
+    id: "cake",
+    tray: spell("I I YOU IT CAKE CAKE DOG IS HAVE THANK LOVE LOVES TASTED FINISHED")
+      + spell("DELICIOUS FRESH STALE NOT NEVER QUITE VERY MUCH THE YOUR SUCH FOR"),
+    counts: [12854, 50506, 12460, 19, 537],
+    digest: "dc1a80e6fcbe6f9c",
+  },
+  Settled {
+    id: "clown",
+    tray: spell("I I I YOU YOU IT IT CLOWN IS WILL THANK LOVE KEEP FORGET THINK_OF")
+      + spell("LOVELY HIDEOUS STRIKING NEVER OFTEN ALWAYS QUITE VERY THE FOR"),
+    counts: [4940, 26647, 156, 88, 132, 132],
+    digest: "90f6e05cdda4a6be",
+  },
+  Settled {
+    id: "cardigan",
+    tray: spell("I I YOU IT IT CARDIGAN CLOWN HAT IS WILL THANK LIKE WEAR KEEP")
+      + spell("ELEGANT NOT NEVER ALWAYS QUITE VERY THE THE YOUR AS AS MORE THAN"),
+    counts: [2422, 10207, 168, 12, 9],
+    digest: "49e361ab55d01c79",
+  },
+  Settled {
+    id: "perfume",
+    tray: spell("I I YOU IT IT EVERYONE NOBODY PERFUME AM IS HAS THANK LIKE LIKES NOTICED")
+      + spell("FRAGRANT POWERFUL DELIGHTED OVERWHELMED NEVER QUITE VERY THE FOR MORE THAN"),
+    counts: [9399, 59269, 1267, 262, 4, 6],
+    digest: "11cf3c0d29207708",
+  },
+  Settled {
+    id: "poems",
+    tray: spell("I I I YOU THEY THEM THEM POEMS ARE HAVE HAVE CANNOT THANK PRAISE LOVED")
+      + spell("STOPPED_READING TIRED_OF BRILLIANT DULL KIND NOT NEVER QUITE VERY ENOUGH YOUR"),
+    counts: [1950, 9755, 22, 56, 22, 6],
+    digest: "aa0fdde09394a406",
+  },
+  Settled {
+    id: "bagpipes",
+    tray: spell("I I YOU THEY THEM THEM BAGPIPES SINGING VICAR ARE THANK LOVE PLAY TALKS_ABOUT")
+      + spell("TUNEFUL NEVER OFTEN QUITE VERY MUCH THE THE YOUR AS AS WHENEVER"),
+    counts: [2634, 4015, 55, 6, 12],
+    digest: "d1cc0e3b3b0bb734",
+  },
+  Settled {
+    id: "more-socks",
+    tray: spell("I I I YOU YOU THEY THEM THEM SOCKS HAT MOTHS ARE HAVE LOVE LOVE SEEN WEAR")
+      + spell("THINK_OF LOVELY NEVER QUITE VERY DEARLY THE YOUR SUCH AS AS WHENEVER"),
+    counts: [2276, 3636, 4, 32, 3],
+    digest: "33fddb05005e0f8a",
+  },
+]
+
+// A line that's returned isn't among the sentences, so this also notices if more or fewer are.
+test "every sentence keeps its verdict, and every lie names the same fact" {
+  set_time_limit(300s)
+  before = settled[each(0..settled.size)]
+  present = presents.first_where(one => one.id == before.id) else panic("{before.id} has gone")
+  var counts = List.filled(present.facts.size + 1, 0), verdicts = ""
+  for words in all_sentences(before.tray, present.gift) {
+    number = if judge(words, present.gift, present.facts) is :lie(_, at) { at + 1 } else { 0 }
+    counts[number] += 1
+    verdicts.add("{write_out(words)}: {number}\n")
+  }
+
+  expect counts == before.counts
+  expect codec.hex(sha256.sha256(verdicts)).first_bytes(16) == before.digest
+}
