@@ -14,6 +14,16 @@ test "tapped magnets make a sentence, and the note says what it claims" {
     == ["This claims: you have never seen anything else like the socks."]
 }
 
+test "the note says what a refusal to thank her claims, and it's no lie" {
+  tab = open_tab("/")
+  write(tab, ["I NEVER THANK YOU"])
+  expect tab.texts(css("#line-0 .gloss")) == ["This claims: you never thank your aunt."]
+  post(tab, [])
+  expect tab.texts(css(".remark"))
+    == ["It claims you never thank your aunt", "She hears you are ungrateful (−2)"]
+  expect tab.texts(css(".stamp")) == ["−2"]
+}
+
 test "a magnet can't be used twice, until it's been put back" {
   tab = open_tab("/")
   write(tab, ["VERY"])
