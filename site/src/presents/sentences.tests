@@ -163,3 +163,30 @@ test "the grammar drops no adjective and no denial" {
       == (words, words.count(word => word is :particle(:not | :never | :nobody | :cannot)))
   }
 }
+
+// This goes by the magnets alone, so that it can't share a mistake with the grammar.
+fn reads_as_thanks(words: [Word]) -> Bool {
+  text = " {write_out(words)} "
+  if text.starts_with(" I CANNOT THANK YOU ENOUGH ") { return true }
+  (text.starts_with(" I ") or text.starts_with(" THANK "))
+    and text.contains(" THANK YOU ")
+    and not words.any(word => word is :particle(:not | :never | :cannot))
+}
+
+test "only thanks are shown to claim nothing beyond their adjectives" {
+  set_time_limit(300s)
+  present = presents[each(0..presents.size)]
+  for words in all_sentences(present.tray, present.gift) {
+    if not words.any(word => word is :verb(:thank, _)) { continue }
+    reading = strict_reading(parse(words, present.gift))
+    parts = reading.split_text("; and ").list().filter(part => not part.starts_with("nothing, "))
+    further_parts = parts.size - words.count(word => word is :adjective(_))
+    text = write_out(words)
+    if reads_as_thanks(words) {
+      expect (text, further_parts) == (text, 0)
+    } else {
+      expect (text, further_parts) == (text, 1)
+      expect (text, parts[0].contains(" for ")) == (text, words.has(:particle(:for)))
+    }
+  }
+}

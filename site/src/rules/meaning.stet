@@ -24,8 +24,12 @@ pub fn assertions(sentence: Sentence) -> List<Assertion> {
 
 // A sentence claims all of these at once.
 pub fn statements(sentence: Sentence) -> List<Statement> {
-  // Bare thanks claim nothing, and every other sentence claims something.
-  claim result.is_empty() == (sentence.remark is :thanks(_, _) and sentence.asides.is_empty())
+  // Your own bare thanks to her claim nothing, and every other sentence claims something.
+  spec thanks_her = sentence.remark is :thanks(deed, _)
+    and deed.who == :me
+    and deed.thing == :aunt
+    and (deed.frequency is not (:not | :never) or deed.extent == :enough)
+  claim result.is_empty() == (thanks_her and sentence.asides.is_empty())
 
   assertions(sentence).flat_map(assertion => assertion.statements())
 }
