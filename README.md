@@ -21,7 +21,7 @@ It's written in Stet, whose pages are experimental. It has only been tried in Ch
 | Rule | Proved | Where the proof stops, and it's only tested |
 |-|-|-|
 | Each magnet is used at most once. | No board has a magnet in two places, or one that isn't in its tray, even if it's restored from a damaged save. Its note has exactly the placed magnets' words, in order, and never more of a word than the tray does. | Where in its line a moved magnet lands, that a board comes back the same after it's saved, drawing it, and that the page posts that board's note. |
-| A sentence is a lie only when it contradicts a listed fact, and that fact is shown. | Every line of a note is judged, in order. A readable sentence is called a lie exactly when one of its statements contradicts a listed fact, and the verdict names such a fact. A statement contradicts a fact exactly when there's no way for both to be true. A sentence with THANK as its verb and no adjective makes no statement, and every other sentence makes at least one. | Which statements a sentence makes, that the page's "This claims" says the same, that each fact's English matches its formal meaning, and showing the fact. |
+| A sentence is a lie only when it contradicts a listed fact, and that fact is shown. | Every line of a note is judged, in order. A readable sentence is called a lie exactly when one of its statements contradicts a listed fact, and the verdict names such a fact. A statement contradicts a fact exactly when there's no way for both to be true. Thanks with no adjective make no statement, and every other sentence makes at least one, including a refusal to thank her and thanks from or to anyone else. | Which statements a sentence makes, that the page's "This claims" says the same, that each fact's English matches its formal meaning, and showing the fact. |
 | A sentence that the grammar can't read is returned without penalty. | A line is returned exactly when the grammar refuses it. It leaves the score and the hearts as they were, isn't a lie, and uses up no compliment. | The grammar itself. |
 | Every tray permits a truthful note. | Each present has an answer that goes on a board of its own magnets, and that the game's own judging gives three hearts. | Playing those answers on the page. |
 | A lie earns no hearts. | A note with a lie in it gets none, and leaves the best scores as they were. After any note, the shelf has the hearts that it earned, or those that it had already if that's more, and no other present's score changes. No note lowers a best score, and a truthful one that beats it, and 0, takes its place. Only posting calls the function that enters a note's score. | What a truthful note scores, that posting enters the review of the note on the fridge, and saving and drawing the shelf. No claim stops new code from overwriting the saved scores, and one that's been edited by hand is believed. |

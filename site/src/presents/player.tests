@@ -33,10 +33,10 @@ fn understood_plainly(part: Str) -> List<Statement> {
 }
 
 fn said_of(who: Thing, rest: Str, is_denied: Bool = false) -> Statement {
-  (start, rival) = rest.cut_text("than")
+  (start, rival) = rest.cut_text("than ")
   (topic, level) = measure(who, start)
   if rival is some(named) {
-    other = rival_topic(topic, named)
+    other = rival_topic(topic, " {named}")
     (further, nearer) = if level > 0 { (topic, other) } else { (other, topic) }
     if start.contains(" no more ") { return :not_below(nearer, further) }
     if start.contains(" no less ") { return :not_below(further, nearer) }
@@ -60,10 +60,17 @@ fn measure(who: Thing, words: Str) -> (Topic, Int) {
     return (:quality(who, adjective.quality), degree * adjective.sign)
   }
 
+  if words.cut_text(" for ") is (thanking, some(reason)) {
+    (:doing(_, :thank, thanked, when), how_often) = measure(who, "{thanking} ")
+      else panic("only thanks are for something, and not {words}")
+    return (:thanking_for(who, thanked, thing_in(" {reason}"), when), how_often)
+  }
+
   (verb, thing, tense) = (verb_in(words), thing_in(words), tense_of(words))
   if verb.liking == 0 {
     is_utmost = words.contains(" always ") or words.contains(" fully,")
-    level = if is_utmost { 3 } else if words.contains(" often ") { 2 } else { 1 }
+    is_plenty = words.contains(" often ") or words.contains(" very much ")
+    level = if is_utmost { 3 } else if is_plenty { 2 } else { 1 }
     return (:doing(who, verb, thing, tense), level)
   }
 
@@ -80,7 +87,7 @@ fn rival_topic(topic: Topic, words: Str) -> Topic {
     :quality(_, quality) => :quality(rival, quality)
     :liking(_, thing, tense) if is_liker => :liking(rival, thing, tense)
     :liking(who, _, tense) => :liking(who, rival, tense)
-    :doing(_, _, _, _) => panic("a deed is compared with {words}")
+    :doing(_, _, _, _) | :thanking_for(_, _, _, _) => panic("a deed is compared with {words}")
   }
 }
 

@@ -1,7 +1,24 @@
 import ../rules/board { Board }
 import ../rules/review { Review }
 import ../rules/verdict { judge }
+import ../rules/wording { strict_reading }
 import ../rules/words { spell }
+
+// What a truthful sentence is shown to claim.
+fn claimed(present: Present, text: Str) -> Text {
+  :accepted(sentence) =
+    judge(spell(text), present.gift, present.facts) else panic("{text} isn't accepted")
+  strict_reading(sentence)
+}
+
+// What each line of a truthful note scores.
+fn points(present: Present, lines: [Str]) -> List<Int> {
+  board = Board.spelling(lines.map(line => spell(line)), present.tray)
+    else panic("{present.name} lacks a magnet")
+  review = Review.of(board.note(), present)
+  expect review.lines.all(line => line.verdict is :accepted(_))
+  review.lines.map(line => line.points())
+}
 
 test "every tray can spell a truthful note that meets every hope and earns every heart" {
   for present in presents {
@@ -43,6 +60,21 @@ test "a sentence that contradicts only itself is no lie" {
 test "repeating a fact's lesser clause is no lie" {
   expect judge(spell("I HAVE TASTED IT"), :cake, cake.parcel.facts) is :accepted(_)
   expect judge(spell("YOU LOVE THEM"), :bagpipes, bagpipes.parcel.facts) is :accepted(_)
+}
+
+test "a refusal to thank her, or another's thanks, claims what it says" {
+  expect claimed(socks.parcel, "I NEVER THANK YOU") == "you never thank your aunt"
+  expect points(socks.parcel, ["I NEVER THANK YOU"]) == [-2]
+  expect claimed(socks.parcel, "THE SOCKS THANK YOU") == "the socks thank your aunt"
+  expect points(socks.parcel, ["THE SOCKS THANK YOU"]) == [0]
+}
+
+test "ENOUGH turns a refusal into thanks" {
+  expect claimed(poems.parcel, "I CANNOT THANK YOU") == "you can’t thank your aunt"
+  expect points(poems.parcel, ["I CANNOT THANK YOU"]) == [-2]
+  expect claimed(poems.parcel, "I CANNOT THANK YOU ENOUGH")
+    == "nothing, since thanks are neither true nor false"
+  expect points(poems.parcel, ["I CANNOT THANK YOU ENOUGH"]) == [3]
 }
 
 test "each present's tempting lies are caught by the fact that a reader would point to" {

@@ -10,6 +10,7 @@ pub type Topic =
   | quality(Thing, Quality)
   | liking(who: Thing, thing: Thing, tense: Tense)
   | doing(who: Thing, verb: Verb, thing: Thing, tense: Tense)
+  | thanking_for(who: Thing, thing: Thing, reason: Thing, tense: Tense)
 
 // 1 is WARM, 2 is QUITE WARM and 3 is VERY WARM, and the levels below 0 are their opposites.
 // For a deed, 1 is at least once, 2 is OFTEN and 3 is ALWAYS, and anything lower is NEVER.

@@ -15,7 +15,7 @@ pub fn assertions(sentence: Sentence) -> List<Assertion> {
 
   // The condition doesn't cover an aside: THE LOVELY SOCKS are said to be lovely come what may.
   var asserted = sentence.asides.map(aside => Assertion { remark: :description(aside) })
-  if sentence.remark is not :thanks(_, _) {
+  if not sentence.remark.is_thanks() {
     asserted.insert(0, Assertion { remark: sentence.remark, condition: sentence.condition })
   }
 
@@ -48,7 +48,12 @@ fn one_by_one(remark: Remark) -> List<Remark> {
 fn statement(remark: Remark, condition: Deed?) -> Statement {
   match remark {
     :description(description) => provided(description_bound(description), condition)
-    :deed(deed) | :thanks(deed, _) => provided(deed_bound(deed), condition)
+    :deed(deed) | :thanks(deed, none) => provided(deed_bound(deed), condition)
+    :thanks(deed, some(reason)) => {
+      // Whoever never thanks her for the socks may still thank her for something else.
+      topic = Topic.thanking_for(deed.who, deed.thing, reason, deed.tense)
+      provided(Bound { ..deed_bound(deed), topic }, condition)
+    }
     :likeness(description, comparison) => {
       adjective = description.adjective
       own = Topic.quality(description.thing, adjective.quality)

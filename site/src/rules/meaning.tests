@@ -60,6 +60,16 @@ test "thanks are no lie, even if a fact were to say that you never give them" {
   thanking = Topic.doing(:me, :thank, :aunt, :present)
   expect true_at("THANK YOU", thanking) == any_level
   expect true_at("THANK YOU VERY MUCH FOR THE SOCKS", thanking) == any_level
+  expect true_at("I CANNOT THANK YOU ENOUGH", :doing(:me, :thank, :aunt, :ability)) == any_level
+}
+
+test "any other sentence with THANK is judged as a deed is" {
+  thanking = Topic.doing(:me, :thank, :aunt, :present)
+  expect true_at("I NEVER THANK YOU", thanking) == [-3, -2, -1, 0]
+  expect true_at("EVERYONE THANKS YOU", thanking) == [1, 2, 3]
+  expect true_at("I NEVER THANK YOU FOR THEM", thanking) == any_level
+  expect true_at("I NEVER THANK YOU FOR THEM", :thanking_for(:me, :aunt, :socks, :present))
+    == [-3, -2, -1, 0]
 }
 
 test "an adjective makes its claim even inside thanks" {

@@ -6,6 +6,7 @@ import ./words { Adjective, Thing, Verb }
 // condition is that I wear them, and it's an aside that they're warm.
 pub data Sentence { remark: Remark, condition: Deed?, asides: List<Description> }
 
+// Any sentence with THANK is read as `thanks`, though `is_thanks` holds for only some of them.
 pub type Remark =
   | description(Description)
   | likeness(Description, Comparison)
@@ -68,6 +69,12 @@ pub fn Deed.strength(self) -> Strength {
     :often => 2
     :unstated | :not | :never => 1
   }
+}
+
+// Whether the writer is thanking her by saying it. I CANNOT THANK YOU ENOUGH is no refusal.
+pub fn Remark.is_thanks(self) -> Bool {
+  :thanks(deed, _) = self else return false
+  deed.who == :me and deed.thing == :aunt and (not deed.is_negated() or deed.extent == :enough)
 }
 
 pub fn Remark.subject(self) -> Thing {

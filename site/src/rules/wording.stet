@@ -21,7 +21,8 @@ fn spell_out(assertion: Assertion) -> Text {
 fn restate(remark: Remark) -> Text {
   match remark {
     :description(description) => describe(description)
-    :deed(deed) | :thanks(deed, _) => recount(deed)
+    :deed(deed) | :thanks(deed, none) => recount(deed)
+    :thanks(deed, some(reason)) => "{recount(deed)} for {reason.label}"
     :likeness(description, comparison) => {
       relation = relation_words(comparison, description.is_negated)
       "{with_be(description.thing)} {relation} {gloss(description.adjective)} than {comparison.rival.label}"

@@ -25,6 +25,16 @@ test "the strict reading spells out how little is claimed" {
     == "either you never wear the socks, or you love the socks; and the socks are warm"
 }
 
+test "a sentence with THANK that isn't thanks claims what it says" {
+  expect strictly("I NEVER THANK YOU FOR THE WARM SOCKS")
+    == "you never thank your aunt for the socks; and the socks are warm"
+  expect strictly("THANK THE DOG VERY MUCH") == "you thank the dog very much"
+  expect strictly("NOBODY THANKS YOU") == "nobody thanks your aunt"
+  expect strictly("I CANNOT THANK THEM ENOUGH")
+    == "you can’t thank the socks fully, or perhaps at all"
+  expect strictly("I WILL ALWAYS THANK YOU") == claims_nothing
+}
+
 test "the fond reading grows with the flattery" {
   expect fondly("I HAVE NEVER SEEN SUCH SOCKS") == ["the socks are wonderfully lovely"]
   expect fondly("THANK YOU FOR THE WARM SOCKS") == ["you are grateful", "the socks are rather warm"]
