@@ -61,8 +61,8 @@ fn measure(who: Thing, words: Str) -> (Topic, Int) {
   }
 
   if words.cut_text(" for ") is (thanking, some(reason)) {
-    (:doing(_, :thank, thanked, when), how_often) = measure(who, "{thanking} ")
-      else panic("only thanks are for something, and not {words}")
+    (:doing(_, :thank, thanked, when), how_often) =
+      measure(who, "{thanking} ") else panic("only thanks are for something, and not {words}")
     return (:thanking_for(who, thanked, thing_in(" {reason}"), when), how_often)
   }
 

@@ -62,6 +62,15 @@ test "repeating a fact's lesser clause is no lie" {
   expect judge(spell("YOU LOVE THEM"), :bagpipes, bagpipes.parcel.facts) is :accepted(_)
 }
 
+test "hating them now says nothing about the past, but never having liked them does" {
+  known = socks.parcel.facts
+  expect judge(spell("I HAVE LOVED THE SOCKS"), :socks, known) is :accepted(_)
+  expect judge(spell("I LOVE THE SOCKS"), :socks, known) is :lie(_, 2)
+  expect judge(spell("I WEAR THE SOCKS"), :socks, known) is :lie(_, 2)
+  expect judge(spell("I HAVE LOVED THEM"), :poems, poems.parcel.facts) is :lie(_, 2)
+  expect judge(spell("I LIKE THEM"), :poems, poems.parcel.facts) is :lie(_, 2)
+}
+
 test "a refusal to thank her, or another's thanks, claims what it says" {
   expect claimed(socks.parcel, "I NEVER THANK YOU") == "you never thank your aunt"
   expect points(socks.parcel, ["I NEVER THANK YOU"]) == [-2]
