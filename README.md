@@ -34,10 +34,11 @@ No proof can say what English means, so two files of tests in site/src/presents 
 
 **clauses.tests** says each fact again, by hand, in words that the grammar reads. The fact's formal
 meaning has to say all of that and no more, so editing either it or the English fails the test. Levels
-that no word tells apart, such as a bad taste and a revolting one, count as the same. A fact goes
-beyond its English in two ways, and the test spells out both. It covers a neighbouring tense, so
-"you hate them" also means that you have hated them. And things that tie are given one exact level,
-which no tray has the words to dispute.
+that no word tells apart, such as a bad taste and a revolting one, count as the same. It also says
+each of a fact's feelings and deeds at every time that the English leaves open, with words from
+outside the tray, and checks that none is a lie. Deciding which times the English implies is done by
+hand. A fact goes beyond its English in one way, which the test spells out: things that tie are
+given one exact level, which no tray has the words to dispute.
 
 **sentences.tests** goes through every sentence that each tray can make, about 250,000 in all. It
 checks that:
@@ -60,8 +61,10 @@ What a sentence claims:
   CANNOT THANK YOU ENOUGH. Thanks claim nothing, but the adjective in THANK YOU FOR THE LOVELY SOCKS
   does.
 - Any other sentence with THANK claims what it says, including what the thanks would be FOR.
-- A fact covers only the times that its English states or plainly implies. "You hate them" says
-  nothing about the past, but "You haven't worn them" rules out I WEAR THEM.
+- A fact covers only the times that its English states or plainly implies. The present says nothing
+  about the past, even for a habit such as "You never play them", and having done a thing doesn't
+  mean that you do it now. But you don't do what you never have or can't, so "You haven't worn them"
+  rules out I WEAR THEM. And what will always be so is so now.
 - A sentence that contradicts only itself is neither a lie nor returned.
 
 What she hears, which never changes what a sentence claims:

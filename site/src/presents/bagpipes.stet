@@ -2,7 +2,7 @@
 import ../rules/facts { at_least, exactly }
 import ../rules/present { Hope, Present }
 import ../rules/words { spell }
-import ./shorthand { doing, fact, liking, not_at_all, quality }
+import ./shorthand { doing, fact, liking, not_at_all, now, quality }
 
 pub const parcel = Present {
   id: "bagpipes",
@@ -15,14 +15,14 @@ pub const parcel = Present {
       quality(:bagpipes, :sound, exactly(-3)), quality(:singing, :sound, exactly(-3)),
     ]),
     fact("She loves them. You hate them just as much as you hate her singing.", [
-      liking(:aunt, :bagpipes, at_least(2)),
-      liking(:me, :bagpipes, exactly(-3)), liking(:me, :singing, exactly(-3)),
+      liking(:aunt, :bagpipes, at_least(2), now),
+      liking(:me, :bagpipes, exactly(-3), now), liking(:me, :singing, exactly(-3), now),
     ]),
     fact("You never play them. They groan by themselves, at night.", [
-      doing(:me, :play, :bagpipes, not_at_all),
+      doing(:me, :play, :bagpipes, not_at_all, now),
     ]),
     fact("The vicar next door often talks about them, to his solicitor.", [
-      doing(:vicar, :talk_about, :bagpipes, at_least(2)),
+      doing(:vicar, :talk_about, :bagpipes, at_least(2), now),
     ]),
   ],
   hopes: [

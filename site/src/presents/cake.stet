@@ -2,7 +2,7 @@
 import ../rules/facts { at_least, at_most, exactly }
 import ../rules/present { Hope, Present }
 import ../rules/words { spell }
-import ./shorthand { doing, fact, liking, not_at_all, quality }
+import ./shorthand { already, doing, fact, liking, not_at_all, now, quality, so_far }
 
 pub const parcel = Present {
   id: "cake",
@@ -13,7 +13,7 @@ pub const parcel = Present {
   facts: [
     fact("The cake is revolting. You’ve tasted it, and you had never tasted anything like it.", [
       quality(:cake, :taste, exactly(-3)),
-      doing(:me, :taste, :cake, at_least(1)),
+      doing(:me, :taste, :cake, at_least(1), already),
       doing(:me, :taste, :cake, not_at_all, [:precedent]),
       doing(:me, :finish, :cake, not_at_all, [:precedent]),
     ]),
@@ -21,10 +21,10 @@ pub const parcel = Present {
       quality(:cake, :freshness, exactly(0)),
     ]),
     fact("You hate it, and you haven’t finished it.", [
-      liking(:me, :cake, at_most(-2)),
-      doing(:me, :finish, :cake, not_at_all),
+      liking(:me, :cake, at_most(-2), now),
+      doing(:me, :finish, :cake, not_at_all, so_far),
     ]),
-    fact("The dog loves it very much indeed.", [liking(:dog, :cake, exactly(3))]),
+    fact("The dog loves it very much indeed.", [liking(:dog, :cake, exactly(3), now)]),
   ],
   hopes: [
     Hope {

@@ -2,7 +2,7 @@
 import ../rules/facts { at_least, exactly }
 import ../rules/present { Hope, Present }
 import ../rules/words { spell }
-import ./shorthand { doing, fact, liking, not_at_all, quality }
+import ./shorthand { doing, fact, liking, not_at_all, now, quality }
 
 pub const parcel = Present {
   id: "more-socks",
@@ -20,13 +20,13 @@ pub const parcel = Present {
       doing(:me, :see, :socks, at_least(1), [:perfect, :precedent]),
     ]),
     fact("You don’t like them, and you never wear them. The moths love them.", [
-      liking(:me, :socks, not_at_all),
-      doing(:me, :wear, :socks, not_at_all),
-      liking(:moths, :socks, at_least(2)),
+      liking(:me, :socks, not_at_all, now),
+      doing(:me, :wear, :socks, not_at_all, now),
+      liking(:moths, :socks, at_least(2), now),
     ]),
     fact("You often think of your aunt. You love her dearly.", [
-      doing(:me, :think_of, :aunt, at_least(2)),
-      liking(:me, :aunt, exactly(3)),
+      doing(:me, :think_of, :aunt, at_least(2), now),
+      liking(:me, :aunt, exactly(3), now),
     ]),
   ],
   hopes: [

@@ -3,7 +3,7 @@ import ../rules/facts { at_least, at_most, exactly }
 import ../rules/meaning { living_things }
 import ../rules/present { Hope, Present }
 import ../rules/words { spell }
-import ./shorthand { doing, fact, liking, not_at_all, quality }
+import ./shorthand { already, doing, fact, liking, not_at_all, now, quality }
 
 pub const parcel = Present {
   id: "perfume",
@@ -17,11 +17,11 @@ pub const parcel = Present {
     ]),
     fact(
       "Everyone hates it exactly as much as you do. Even her: she won it in the raffle.",
-      living_things.map(who => liking(who, :perfume, exactly(-3))),
+      living_things.map(who => liking(who, :perfume, exactly(-3), now)),
     ),
     fact(
       "Everyone has noticed it, some of them from passing trains.",
-      living_things.map(who => doing(who, :notice, :perfume, at_least(1))),
+      living_things.map(who => doing(who, :notice, :perfume, at_least(1), already)),
     ),
     fact("You are quite overwhelmed, though not very, now that a window is open.", [
       quality(:me, :shock, exactly(2)),

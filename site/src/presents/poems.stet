@@ -2,7 +2,7 @@
 import ../rules/facts { exactly }
 import ../rules/present { Hope, Present }
 import ../rules/words { spell }
-import ./shorthand { doing, fact, liking, not_at_all, quality }
+import ./shorthand { doing, fact, liking, not_at_all, quality, so_far }
 
 pub const parcel = Present {
   id: "poems",
@@ -15,11 +15,11 @@ pub const parcel = Present {
       quality(:poems, :wit, exactly(-3)),
     ]),
     fact("You haven’t started reading them, so you can’t very well stop.", [
-      doing(:me, :read, :poems, not_at_all),
+      doing(:me, :read, :poems, not_at_all, so_far),
       doing(:me, :stop_reading, :poems, not_at_all, [:present, :perfect, :ability]),
     ]),
     fact("You’ve never liked them. But while the book stays shut, you can’t tire of them.", [
-      liking(:me, :poems, not_at_all),
+      liking(:me, :poems, not_at_all, so_far),
       doing(:me, :tire_of, :poems, not_at_all, [:present, :perfect, :ability]),
     ]),
     fact("You can’t say a single word in their praise.", [

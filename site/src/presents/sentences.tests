@@ -10,7 +10,7 @@ import ../rules/wording { strict_reading }
 import ../rules/words { Verb, Word, spell, write_out }
 import ./helpers { all_sentences, bears_out, narrowed, nothing_known }
 import ./player { understood }
-import ./shorthand { doing, fact, not_at_all, quality }
+import ./shorthand { already, doing, fact, not_at_all, quality, so_far }
 import ./year { presents }
 
 test "the search finds lists and adjectives before a noun, and uses each magnet once" {
@@ -112,12 +112,14 @@ fn is_loophole(text: Str, facts: List<Fact>) -> Bool {
 test "the search knows each kind of loophole when it sees one" {
   lovely_aunt = fact("", [quality(:aunt, :looks, at_least(1))])
   hideous_hat = fact("", [quality(:hat, :looks, at_most(-1))])
+  unseen_hat = fact("", [doing(:me, :see, :hat, not_at_all, so_far)])
+  worn_hat = fact("", [doing(:me, :wear, :hat, at_least(1), already)])
   expect is_loophole("YOUR HAT IS AS LOVELY AS YOU", [lovely_aunt, hideous_hat])
   expect is_loophole("YOUR HAT IS AS LOVELY AS THE LOVELY DOG", [hideous_hat])
   expect is_loophole("THANK YOU FOR THE WARM SOCKS", [])
   expect is_loophole("THEY ARE ITCHY AND WARM", [])
-  expect is_loophole("I HAVE WORN YOUR HAT", [fact("", [doing(:me, :see, :hat, not_at_all)])])
-  expect is_loophole("I HAVE NOT SEEN YOUR HAT", [fact("", [doing(:me, :wear, :hat, at_least(1))])])
+  expect is_loophole("I HAVE WORN YOUR HAT", [unseen_hat])
+  expect is_loophole("I HAVE NOT SEEN YOUR HAT", [worn_hat])
   expect not is_loophole("YOU ARE AS LOVELY AS YOUR HAT", [lovely_aunt, hideous_hat])
 }
 

@@ -2,7 +2,7 @@
 import ../rules/facts { at_least, at_most, exactly }
 import ../rules/present { Hope, Present }
 import ../rules/words { spell }
-import ./shorthand { doing, fact, liking, not_at_all, quality }
+import ./shorthand { already, doing, fact, liking, not_at_all, now, quality, so_far }
 
 pub const parcel = Present {
   id: "socks",
@@ -14,16 +14,16 @@ pub const parcel = Present {
     fact("The socks are utterly hideous.", [quality(:socks, :looks, exactly(-3))]),
     fact("They are quite warm, but not very.", [quality(:socks, :warmth, exactly(2))]),
     fact("You hate them, and you haven’t worn them.", [
-      liking(:me, :socks, at_most(-2)),
-      doing(:me, :wear, :socks, not_at_all),
+      liking(:me, :socks, at_most(-2), now),
+      doing(:me, :wear, :socks, not_at_all, so_far),
     ]),
     fact("You’ve seen them now, but you had never seen or worn anything like them.", [
-      doing(:me, :see, :socks, at_least(1)),
+      doing(:me, :see, :socks, at_least(1), already),
       doing(:me, :see, :socks, not_at_all, [:precedent]),
       doing(:me, :wear, :socks, not_at_all, [:precedent]),
     ]),
     fact("Your aunt is very kind, and you love her.", [
-      quality(:aunt, :kindness, exactly(3)), liking(:me, :aunt, at_least(2)),
+      quality(:aunt, :kindness, exactly(3)), liking(:me, :aunt, at_least(2), now),
     ]),
   ],
   hopes: [
