@@ -86,6 +86,11 @@ test "ENOUGH turns a refusal into thanks" {
   expect points(poems.parcel, ["I CANNOT THANK YOU ENOUGH"]) == [3]
 }
 
+test "never forgetting her is the same compliment as thinking of her" {
+  expect points(clown.parcel, ["I WILL NEVER FORGET YOU", "I OFTEN THINK_OF YOU"]) == [3, 0]
+  expect points(clown.parcel, ["I WILL FORGET YOU"]) == [-1]
+}
+
 test "each present's tempting lies are caught by the fact that a reader would point to" {
   lies: List<List<(Text, Int)>> = [
     [

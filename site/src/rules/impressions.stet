@@ -148,6 +148,7 @@ fn deed_theme(deed: Deed) -> Theme? {
   match deed.verb {
     :like | :love | :hate | :tire_of => :fondness(thing)
     :think_of | :talk_about => :thoughts(thing)
+    :forget if thing == :aunt => :thoughts(thing)
     :keep | :forget if thing.role == :gift => :keepsake(thing)
     :wear | :taste | :finish | :play | :read | :stop_reading if thing.role == :gift => :use(thing)
     :praise => virtue(thing, :wit)

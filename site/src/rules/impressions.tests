@@ -32,6 +32,13 @@ test "denying a fault is faint praise, and the blunt truth is an insult" {
   expect heard("I HAVE NEVER WORN THEM") == [(:use(:socks), -2)]
 }
 
+test "forgetting her is scored as forgetting a present is, under thinking of her" {
+  start = each("I", "I OFTEN", "I DO NOT", "I CANNOT", "I WILL", "I WILL NEVER", "I WILL ALWAYS")
+  [(_, flattery)] = heard("{start} FORGET THEM") else panic("she should hear one thing")
+  expect heard("{start} FORGET YOU") == [(:thoughts(:aunt), flattery)]
+  expect heard("{start} FORGET YOUR HAT") == [] and heard("{start} KEEP YOU") == []
+}
+
 test "a comparison needs a rival that she admires" {
   expect heard("THEY ARE AS LOVELY AS YOUR HAT") == [(:virtue(:socks, :looks), 2)]
   expect heard("I LIKE THEM MORE THAN THE CLOWN") == [(:fondness(:socks), 3)]
