@@ -16,6 +16,11 @@ and watch her face as she reads. Your notes and best scores are kept in the brow
 
 It's written in Stet, whose pages are experimental. It has only been tried in Chromium.
 
+## A question for the owner
+
+**Should the socks' tray have a second WARM?** YOU ARE VERY WARM, THEY ARE QUITE WARM scores 9, but
+the tray has one WARM, so a player can't write both sentences in one note.
+
 ## The rules, and what holds them
 
 | Rule | Proved | Where the proof stops, and it's only tested |

@@ -91,6 +91,17 @@ test "never forgetting her is the same compliment as thinking of her" {
   expect points(clown.parcel, ["I WILL FORGET YOU"]) == [-1]
 }
 
+test "calling her warm is the same compliment as calling her kind, but not the same claim" {
+  // The tray has only one WARM, so this note is scored without being put on a board.
+  review = Review.of([spell("YOU ARE VERY WARM"), spell("THEY ARE QUITE WARM")], socks.parcel)
+  expect review.lines.map(line => line.points()) == [3, 6]
+  expect review.outcome(socks.parcel.par).hearts == 1
+
+  expect points(socks.parcel, ["YOU ARE VERY WARM", "YOU ARE KIND"]) == [3, 0]
+  expect claimed(socks.parcel, "YOU ARE NOT WARM") == "your aunt is not warm"
+  expect judge(spell("YOU ARE NOT KIND"), :socks, socks.parcel.facts) is :lie(_, 4)
+}
+
 test "each present's tempting lies are caught by the fact that a reader would point to" {
   lies: List<List<(Text, Int)>> = [
     [

@@ -42,11 +42,12 @@ fn hear(remark: Remark) -> Impression? {
 }
 
 // Given a word that could be taken two ways, she takes the flattering one.
-fn heard_as(quality: Quality) -> Quality {
+fn heard_as(quality: Quality, thing: Thing) -> Quality {
   match quality {
     :oddness => :looks
     :strength => :scent
     :shock => :joy
+    :warmth if thing == :aunt => :kindness
     else => quality
   }
 }
@@ -65,7 +66,8 @@ table is_virtue(quality: Quality, thing: Thing) -> Bool {
 }
 
 fn virtue(thing: Thing, quality: Quality) -> Theme? {
-  if is_virtue(heard_as(quality), thing) { :virtue(thing, heard_as(quality)) } else { none }
+  heard = heard_as(quality, thing)
+  if is_virtue(heard, thing) { :virtue(thing, heard) } else { none }
 }
 
 fn hear_description(description: Description) -> Impression? {
@@ -86,7 +88,7 @@ fn hear_likeness(description: Description, comparison: Comparison) -> Impression
   }
 
   // A comparison only impresses her if she admires the rival in the same respect.
-  _ = try virtue(comparison.rival, quality)
+  if not is_virtue(heard_as(quality, description.thing), comparison.rival) { return none }
   flattery = sign * comparison_flattery(comparison, description.is_negated)
   Impression { theme: try virtue(description.thing, quality), flattery }
 }

@@ -39,6 +39,25 @@ test "forgetting her is scored as forgetting a present is, under thinking of her
   expect heard("{start} FORGET YOUR HAT") == [] and heard("{start} KEEP YOU") == []
 }
 
+test "WARM, said of her, is heard as KIND" {
+  text = each(
+    "YOU ARE WARM",
+    "YOU ARE QUITE WARM",
+    "YOU ARE NOT WARM",
+    "YOU ARE NOT VERY WARM",
+    "YOU ARE LOVELY AND VERY WARM",
+    "NOBODY IS AS WARM AS YOU",
+  )
+  expect heard(text) == heard(text.replace("WARM", "KIND"))
+  expect heard(text).any(((theme, _)) => theme == :virtue(:aunt, :kindness))
+}
+
+test "her warmth and the socks' can't be compared" {
+  expect heard("YOU ARE AS WARM AS THE SOCKS") == []
+  expect heard("THEY ARE AS WARM AS YOU") == []
+  expect heard("THEY ARE AS WARM AS YOUR HAT") == [(:virtue(:socks, :warmth), 2)]
+}
+
 test "a comparison needs a rival that she admires" {
   expect heard("THEY ARE AS LOVELY AS YOUR HAT") == [(:virtue(:socks, :looks), 2)]
   expect heard("I LIKE THEM MORE THAN THE CLOWN") == [(:fondness(:socks), 3)]
