@@ -102,6 +102,14 @@ test "calling her warm is the same compliment as calling her kind, but not the s
   expect judge(spell("YOU ARE NOT KIND"), :socks, socks.parcel.facts) is :lie(_, 4)
 }
 
+test "a feeling scores more with ALWAYS, and is judged just as it is without" {
+  expect points(clown.parcel, ["I WILL ALWAYS LOVE YOU"]) == [3]
+  expect points(clown.parcel, ["I LOVE YOU"]) == [2]
+  expect points(clown.parcel, ["I OFTEN LOVE YOU"]) == [2]
+  expect points(cardigan.parcel, ["I WILL ALWAYS LIKE YOU"]) == [2]
+  expect judge(spell("I WILL ALWAYS LIKE IT"), :cardigan, cardigan.parcel.facts) is :lie(_, 1)
+}
+
 test "each present's tempting lies are caught by the fact that a reader would point to" {
   lies: List<List<(Text, Int)>> = [
     [

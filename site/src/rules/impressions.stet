@@ -1,5 +1,5 @@
 // What the aunt takes a sentence to mean. She never looks at the facts for this, only at the words.
-import ./sentence { Comparison, Deed, Description, Remark, Sentence }
+import ./sentence { Comparison, Deed, Description, Remark, Sentence, Strength }
 import ./words { Quality, Thing, Verb }
 
 // Something that she cares about.
@@ -161,11 +161,17 @@ fn deed_theme(deed: Deed) -> Theme? {
 fn deed_flattery(deed: Deed) -> Flattery {
   is_never = deed.frequency == :never or deed.tense == :ability
   match (is_unwelcome(deed.verb), deed.is_negated() and deed.extent != :enough) {
-    (false, false) => deed.strength()
-    (true, false) => -deed.strength()
+    (false, false) => heard_strength(deed)
+    (true, false) => -heard_strength(deed)
     (false, true) => if is_never { -2 } else { -1 }
     (true, true) => if deed.verb == :hate { 1 } else if is_never { 3 } else { 2 }
   }
+}
+
+// ALWAYS makes a feeling sound stronger, though it claims no more.
+fn heard_strength(deed: Deed) -> Strength {
+  is_lasting = deed.verb.is_feeling() and deed.frequency == :always
+  if is_lasting { min(deed.strength() + 1, 3) } else { deed.strength() }
 }
 
 fn is_unwelcome(verb: Verb) -> Bool { verb is :hate | :forget | :tire_of | :stop_reading }

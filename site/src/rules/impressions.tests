@@ -58,6 +58,26 @@ test "her warmth and the socks' can't be compared" {
   expect heard("THEY ARE AS WARM AS YOUR HAT") == [(:virtue(:socks, :warmth), 2)]
 }
 
+test "ALWAYS makes a feeling sound a point stronger, up to 3 either way, and OFTEN doesn't" {
+  feelings: List<(Str, Int, Int)> = [
+    ("LIKE YOU", 1, 2), ("LIKE YOU VERY MUCH", 2, 3),
+    ("LOVE YOU", 2, 3), ("LOVE YOU DEARLY", 3, 3),
+    ("HATE YOU", -2, -3), ("HATE YOU VERY MUCH", -3, -3),
+  ]
+
+  for (feeling, plain, lasting) in feelings {
+    expect heard("I {feeling}") == [(:fondness(:aunt), plain)]
+    expect heard("I OFTEN {feeling}") == [(:fondness(:aunt), plain)]
+    expect heard("I ALWAYS {feeling}") == [(:fondness(:aunt), lasting)]
+    expect heard("THE DOG WILL ALWAYS {feeling}") == [(:popularity(:aunt), lasting)]
+  }
+}
+
+test "ALWAYS adds nothing to a comparison" {
+  expect heard("I ALWAYS LIKE THEM AS MUCH AS YOUR HAT") == [(:fondness(:socks), 2)]
+  expect heard("I ALWAYS HATE THEM AS MUCH AS YOUR HAT") == [(:fondness(:socks), -2)]
+}
+
 test "a comparison needs a rival that she admires" {
   expect heard("THEY ARE AS LOVELY AS YOUR HAT") == [(:virtue(:socks, :looks), 2)]
   expect heard("I LIKE THEM MORE THAN THE CLOWN") == [(:fondness(:socks), 3)]
@@ -72,6 +92,7 @@ test "one sentence can make several impressions" {
 
 test "nonsense makes no impression" {
   expect heard("THE SOCKS ARE KIND") == []
+  expect heard("YOU ARE TUNEFUL") == []
   expect heard("THE SOCKS LOVE YOU") == []
   expect heard("I HAVE WORN YOU") == []
   expect heard("NOBODY IS MORE FRAGRANT THAN IT", :perfume) == []

@@ -35,6 +35,7 @@ test "NOT leaves room in the middle" {
 
 test "feelings share one scale" {
   expect true_at("I QUITE LIKE THEM", liking) == [1, 2, 3]
+  expect true_at("I ALWAYS LIKE THEM", liking) == [1, 2, 3]
   expect true_at("I LIKE THEM VERY MUCH", liking) == [2, 3]
   expect true_at("I LOVE THEM", liking) == [2, 3]
   expect true_at("I LOVE THEM VERY MUCH", liking) == [3]
