@@ -16,7 +16,8 @@ pub const parcel = Present {
     ]),
     fact("She loves them. You hate them just as much as you hate her singing.", [
       liking(:aunt, :bagpipes, at_least(2), now),
-      liking(:me, :bagpipes, exactly(-3), now), liking(:me, :singing, exactly(-3), now),
+      liking(:me, :bagpipes, exactly(-3), now),
+      liking(:me, :singing, exactly(-3), now),
     ]),
     fact("You never play them. They groan by themselves, at night.", [
       doing(:me, :play, :bagpipes, not_at_all, now),

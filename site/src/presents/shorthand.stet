@@ -23,12 +23,6 @@ pub fn liking(who: Thing, thing: Thing, span: Span, tenses: [Tense]) -> List<Bou
   tenses.map(tense => Bound { topic: :liking(who, thing, tense), span })
 }
 
-pub fn doing(
-  who: Thing,
-  verb: Verb,
-  thing: Thing,
-  span: Span,
-  tenses: [Tense],
-) -> List<Bound> {
+pub fn doing(who: Thing, verb: Verb, thing: Thing, span: Span, tenses: [Tense]) -> List<Bound> {
   tenses.map(tense => Bound { topic: :doing(who, verb, thing, tense), span })
 }

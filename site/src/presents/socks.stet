@@ -23,7 +23,8 @@ pub const parcel = Present {
       doing(:me, :wear, :socks, not_at_all, [:precedent]),
     ]),
     fact("Your aunt is very kind, and you love her.", [
-      quality(:aunt, :kindness, exactly(3)), liking(:me, :aunt, at_least(2), now),
+      quality(:aunt, :kindness, exactly(3)),
+      liking(:me, :aunt, at_least(2), now),
     ]),
   ],
   hopes: [
