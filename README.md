@@ -29,7 +29,8 @@ the tray has one WARM, so a player can't write both sentences in one note.
 | A sentence is a lie only when it contradicts a listed fact, and that fact is shown. | Every line of a note is judged, in order. A readable sentence is called a lie exactly when one of its statements contradicts a listed fact, and the verdict names such a fact. A statement contradicts a fact exactly when there's no way for both to be true. Thanks with no adjective make no statement, and every other sentence makes at least one, including a refusal to thank her and thanks from or to anyone else. | Which statements a sentence makes, that the page's "This claims" says the same, that each fact's English matches its formal meaning, and showing the fact. |
 | A sentence that the grammar can't read is returned without penalty. | A line is returned exactly when the grammar refuses it. It leaves the score and the hearts as they were, isn't a lie, and uses up no compliment. | The grammar itself. |
 | Every tray permits a truthful note. | Each present has an answer that goes on a board of its own magnets, and that the game's own judging gives three hearts. | Playing those answers on the page. |
-| A lie earns no hearts. | A note with a lie in it gets none, and leaves the best scores as they were. After any note, the shelf has the hearts that it earned, or those that it had already if that's more, and no other present's score changes. No note lowers a best score, and a truthful one that beats it, and 0, takes its place. Only posting calls the function that enters a note's score. | What a truthful note scores, that posting enters the review of the note on the fridge, and saving and drawing the shelf. No claim stops new code from overwriting the saved scores, and one that's been edited by hand is believed. |
+| A lie earns no hearts. | A note with a lie in it gets none, and leaves the best scores as they were. After any note, the shelf has the hearts that it earned, or those that it had already if that's more, and no other present's score changes. No note lowers a best score, and a truthful one that beats it, and 0, takes its place. Only posting calls the function that enters a note's score. | What a truthful note scores, that posting enters the review of the note on the fridge, and saving and drawing the shelf. |
+| Hearts once won are kept. | No method of the records lowers or drops a best score, or takes away a heart. No control, including one that's added later, can write to the browser's storage except through four one-line functions, which save a note's score, the chosen present, a draft and the mute setting. | That those four do only that, and that the shelf shows what's saved. A score that's been edited by hand is believed. |
 
 The proofs are about calls that return. That nothing panics or hangs is only tested, and so are what
 the aunt hears, her face and everything else on the page. Her voice is the browser's. The tests
@@ -54,7 +55,10 @@ checks that:
   that the test lists;
 - the part of a sentence that meets one of her hopes follows from the facts;
 - "This claims", read back by code of the test's own, gives just the statements that are judged;
-- the grammar drops no adjective and no denial.
+- the grammar drops no adjective and no denial;
+- only thanks are shown to claim nothing beyond their adjectives.
+
+Beside them, verdicts.tests pins each of those sentences' verdicts, and the fact that each lie names.
 
 ## Where the brief was silent
 

@@ -1,4 +1,5 @@
 import ./game
+import ./progress
 import ./recital
 import ./rules/records
 import ./views/brief { Facts, Hopes }
@@ -16,6 +17,17 @@ with Speaker = BrowserSpeaker {}
 
 // No handler enters a score except by posting the note.
 claim never uses records.Records.enter except [game.post]
+
+// Hearts once won are kept. Only these four functions save anything, each in its own slot, and
+// `progress.record` can only raise a score. Don't list a control here, as it could then save
+// anything.
+claim never uses Storage except [
+  Storage.get,
+  progress.record,
+  game.save_choice,
+  game.save_draft,
+  voice.save_muted,
+]
 
 view Page() {
   <div class="door light" on.keydown.escape={hand.let_go()}>

@@ -33,7 +33,7 @@ pub fn exposed_lie(line: LineIndex) -> Size? {
 }
 
 pub fn open(id: Str) {
-  @chosen.set(id)
+  save_choice(id)
   @active_line = 0
 }
 
@@ -71,6 +71,9 @@ pub fn post() {
 fn rearrange(change: fn(edit Board)) {
   var draft = copy @magnets
   change(edit draft)
-  (id, layout) = (@present.id, draft.layout())
-  @drafts.change(it => it.layouts[id] = copy layout)
+  save_draft(@present.id, draft.layout())
 }
+
+fn save_choice(id: Str) { @chosen.set(id) }
+
+fn save_draft(id: Str, layout: [List<Int>]) { @drafts.change(it => it.layouts[id] = copy layout) }

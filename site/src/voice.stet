@@ -12,9 +12,11 @@ live mute_setting = storage.slot("muted", false)
 pub live is_muted = @mute_setting.value
 
 pub fn toggle_mute() {
-  @mute_setting.set(not @is_muted)
+  save_muted(not @is_muted)
   Speaker.hush()
 }
+
+fn save_muted(muted: Bool) { @mute_setting.set(muted) }
 
 pub fn speak(text: Str) {
   if not @is_muted { Speaker.say(text) }

@@ -5,6 +5,14 @@ import ./review { Outcome, Review, truthful_outcome }
 
 // For each present's id, the best score of a note that had no lie in it.
 pub type Records { best_scores: Map<Text, Int> = Map() }
+  // No method lowers or drops a best score, or takes away a heart.
+  claim every method {
+    every id, best in old @best_scores { @best_scores.get(id) is some(kept) and kept >= best }
+  }
+  claim every method {
+    every shelved: Present { @hearts(shelved) >= (old self).hearts(shelved) }
+  }
+
 pub Records is Json
 
 pub fn Records.new() -> Records {
