@@ -16,10 +16,51 @@ and watch her face as she reads. Your notes and best scores are kept in the brow
 
 It's written in Stet, whose pages are experimental. It has only been tried in Chromium.
 
-## A question for the owner
+## What she can read
 
-**Should the socks' tray have a second WARM?** YOU ARE VERY WARM, THEY ARE QUITE WARM scores 9, but
-the tray has one WARM, so a player can't write both sentences in one note.
+The grammar is at the top of site/src/rules/grammar.stet.
+
+**Other wordings.** Each of these is read only if its usual wording is, and gets the same claim,
+verdict, fact and score.
+
+| Rule | Example | Usual wording |
+|-|-|-|
+| A verb whose past tense is spelled as on its magnet may go without HAVE or HAS, unless it has NOT. | EVERYONE NOTICED IT | EVERYONE HAS NOTICED IT |
+| The WHENEVER clause may come first. | WHENEVER I WEAR THEM I THINK OF YOU | I THINK OF YOU WHENEVER I WEAR THEM |
+| OFTEN or ALWAYS may end its clause, straight after the object. | I THINK OF IT OFTEN | I OFTEN THINK OF IT |
+| DEARLY may come straight before LOVE, in any of its forms. | I DEARLY LOVE YOU | I LOVE YOU DEARLY |
+| A comparison of adjectives may end in I AM. | NOBODY IS MORE OVERWHELMED THAN I AM | NOBODY IS MORE OVERWHELMED THAN I |
+| A subject may be just MOTHS. | MOTHS LOVE THEM | THE MOTHS LOVE THEM |
+| A description that isn't a comparison may have its subject's own noun after the last adjective, if that's SOCKS, CAKE, PERFUME, POEMS, BAGPIPES or SINGING. | THEY ARE WARM SOCKS | THEY ARE WARM |
+
+**Generalities.** Those six nouns may be the object of LIKE, LOVE or HATE without THE, YOUR or SUCH,
+as in I LOVE WARM SOCKS.
+
+- That speaks of such things in general. Neither the feeling nor those adjectives claim anything
+  about hers, so they contradict no fact. An adjective on the subject is judged and scored as usual.
+- With a denial (NOT, NEVER, NOBODY or CANNOT), ALWAYS, a comparison or WHENEVER, it's returned.
+- She hears the feeling as if it were about hers, under the same subject. But it's worth one point
+  at most either way and is never tripled, as her reading says. Those adjectives score nothing.
+
+**Two sentences on a line.** Every tray has one AND, which may join two sentences that she can each
+read. They're judged and scored as on separate lines, and the page shows both. But:
+
+- If either is unreadable, the whole line is returned, even if the other is a lie.
+- Otherwise, if either is a lie, so is the whole line, and neither scores. It names the first listed
+  fact that either contradicts.
+- A line with both AND and WHENEVER is returned. Whatever else is wrong with it, she says that she
+  can't tell how much WHENEVER covers.
+
+**English that she still can't read** includes:
+
+| Line | Why |
+|-|-|
+| I LOVE THE SOCKS AND YOU; I LOVE WARM AND LOVELY SOCKS | AND joins only whole sentences, or adjectives after AM, IS or ARE. |
+| SOCKS ARE WARM; I WEAR SOCKS; I LOVE MOTHS; I NEVER HATE SOCKS | A generality has to be as above. |
+| THEY ARE SOCKS; THEY ARE SUCH WARM SOCKS | A description needs an adjective, and takes no SUCH. |
+| I WILL NOT KEEP IT ALWAYS; THANK YOU ALWAYS | She can't read I WILL NOT ALWAYS KEEP IT or ALWAYS THANK YOU. |
+| I THANK YOU OFTEN FOR IT; I THANK YOU FOR IT OFTEN | OFTEN has both to follow the verb's own object and to end the clause. |
+| WHENEVER I THINK OF YOU I WEAR THEM | WHENEVER has to be followed by a way that you use the present. |
 
 ## The rules, and what holds them
 
@@ -74,6 +115,7 @@ What a sentence claims:
   about the past, even for a habit such as "You never play them", and having done a thing doesn't
   mean that you do it now. But you don't do what you never have or can't, so "You haven't worn them"
   rules out I WEAR THEM. And what will always be so is so now.
+- I READ THEM could be present or past, and is taken as present.
 - A sentence that contradicts only itself is neither a lie nor returned.
 
 What she hears, which never changes what a sentence claims:
@@ -88,7 +130,7 @@ What she hears, which never changes what a sentence claims:
 
 On the page:
 
-- A note has up to four sentences. One lie spoils it, but you can post as many notes as you like.
+- A note has up to four lines. One lie spoils it, but you can post as many notes as you like.
 - A returned sentence stays on the note, with the reason, so that it can be mended.
 - Underlining follows the grammar alone, even if the tray can't finish the sentence.
 - When a reading ends, the letter scrolls back to the first lie and its fact.
