@@ -1,15 +1,18 @@
 // Holds the verdicts steady while the grammar, the meanings and the facts are worked on.
 import codec
 import sha256
-import ../rules/verdict { judge }
+import ../rules/grammar { parse }
+import ../rules/review { Review }
+import ../rules/wording { fond_reading, strict_reading }
 import ../rules/words { Word, spell, write_out }
 import ./helpers { all_sentences }
 import ./year { presents }
 
 // What every sentence of a tray has been judged to be. `counts` has how many are accepted, and then
-// how many are lies against each fact, and `digest` changes if any one verdict does. The trays are
-// written out, so that a present can be given a new magnet without disturbing these.
-data Settled { id: Text, tray: List<Word>, counts: List<Int>, digest: Text }
+// how many are lies against each fact, and `digest` changes if any one verdict does.
+// `reading_digest` does the same for what each claims, what she hears in it and what that scores.
+// The trays are written out, so that a present can be given a new magnet without disturbing these.
+data Settled { id: Text, tray: List<Word>, counts: List<Int>, digest: Text, reading_digest: Text }
 
 const settled: List<Settled> = [
   Settled {
@@ -18,6 +21,7 @@ const settled: List<Settled> = [
       + spell("LOVELY WARM KIND NEVER QUITE VERY THE SUCH FOR AND"),
     counts: [3761, 30923, 1261, 96, 48, 3],
     digest: "51176434498cdb8e",
+    reading_digest: "93c77cd172079cad",
   },
   Settled {
     id: "cake",
@@ -25,6 +29,7 @@ const settled: List<Settled> = [
       + spell("DELICIOUS FRESH STALE NOT NEVER QUITE VERY MUCH THE YOUR SUCH FOR"),
     counts: [12854, 50506, 12460, 19, 537],
     digest: "dc1a80e6fcbe6f9c",
+    reading_digest: "0d159b3ebfac2ddc",
   },
   Settled {
     id: "clown",
@@ -32,6 +37,7 @@ const settled: List<Settled> = [
       + spell("LOVELY HIDEOUS STRIKING NEVER OFTEN ALWAYS QUITE VERY THE FOR"),
     counts: [4940, 26647, 156, 88, 132, 132],
     digest: "90f6e05cdda4a6be",
+    reading_digest: "2c67e1f68b099309",
   },
   Settled {
     id: "cardigan",
@@ -39,6 +45,7 @@ const settled: List<Settled> = [
       + spell("ELEGANT NOT NEVER ALWAYS QUITE VERY THE THE YOUR AS AS MORE THAN"),
     counts: [2422, 10207, 168, 12, 9],
     digest: "49e361ab55d01c79",
+    reading_digest: "373d7d95f8dd0302",
   },
   Settled {
     id: "perfume",
@@ -46,6 +53,7 @@ const settled: List<Settled> = [
       + spell("FRAGRANT POWERFUL DELIGHTED OVERWHELMED NEVER QUITE VERY THE FOR MORE THAN"),
     counts: [9399, 59269, 1267, 262, 4, 6],
     digest: "11cf3c0d29207708",
+    reading_digest: "951b7d082285e3eb",
   },
   Settled {
     id: "poems",
@@ -53,6 +61,7 @@ const settled: List<Settled> = [
       + spell("STOPPED_READING TIRED_OF BRILLIANT DULL KIND NOT NEVER QUITE VERY ENOUGH YOUR"),
     counts: [1950, 9755, 22, 56, 22, 6],
     digest: "aa0fdde09394a406",
+    reading_digest: "ff49cae04a58a681",
   },
   Settled {
     id: "bagpipes",
@@ -60,6 +69,7 @@ const settled: List<Settled> = [
       + spell("TUNEFUL NEVER OFTEN QUITE VERY MUCH THE THE YOUR AS AS WHENEVER"),
     counts: [2634, 4015, 55, 6, 12],
     digest: "d1cc0e3b3b0bb734",
+    reading_digest: "a2d84f3a20668198",
   },
   Settled {
     id: "more-socks",
@@ -67,21 +77,26 @@ const settled: List<Settled> = [
       + spell("THINK_OF LOVELY NEVER QUITE VERY DEARLY THE YOUR SUCH AS AS WHENEVER"),
     counts: [2276, 3636, 4, 32, 3],
     digest: "33fddb05005e0f8a",
+    reading_digest: "9510be0fdc5042f3",
   },
 ]
 
 // A line that's returned isn't among the sentences, so this also notices if more or fewer are.
-test "every sentence keeps its verdict, and every lie names the same fact" {
+test "every sentence keeps its claim, verdict and score, and every lie names the same fact" {
   set_time_limit(300s)
   before = settled[each(0..settled.size)]
   present = presents.first_where(one => one.id == before.id) else panic("{before.id} has gone")
-  var counts = List.filled(present.facts.size + 1, 0), verdicts = ""
+  var counts = List.filled(present.facts.size + 1, 0), verdicts = "", readings = ""
   for words in all_sentences(before.tray, present.gift) {
-    number = if judge(words, present.gift, present.facts) is :lie(_, at) { at + 1 } else { 0 }
+    line = Review.of([words], present).lines[0]
+    number = if line.verdict is :lie(_, at) { at + 1 } else { 0 }
     counts[number] += 1
     verdicts.add("{write_out(words)}: {number}\n")
+    heard = line.awards.map(award => "{fond_reading(award.impression)} {award.points}")
+    readings.add("{strict_reading(parse(words, present.gift))}: {heard.join(", ")}\n")
   }
 
   expect counts == before.counts
   expect codec.hex(sha256.sha256(verdicts)).first_bytes(16) == before.digest
+  expect codec.hex(sha256.sha256(readings)).first_bytes(16) == before.reading_digest
 }
