@@ -52,7 +52,9 @@ test "each present keeps its own note, even after a reload" {
   tab = open_tab("/")
   write(tab, ["THANK YOU", "THEY ARE WARM"])
   tab.click(css("#open-cake"))
-  expect tab.is_visible("The dog loves it very much indeed.")
+  expect tab.is_visible(
+    "The dog has tasted it and loves it very much indeed, but even he hasn’t finished it."
+  )
   tap_out(tab, "THE DOG")
   tab.reload()
   expect [line(tab, 0), line(tab, 1)] == ["THE DOG", ""]

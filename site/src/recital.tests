@@ -27,7 +27,9 @@ test "she reads a word at a time, and her face follows the score" {
   expect tab.texts(css(".tally")) == ["20 points. And not one lie."]
   expect tab.count(css(".ending .earned")) == 3
   tab.click("Next present")
-  expect tab.is_visible("The dog loves it very much indeed.")
+  expect tab.is_visible(
+    "The dog has tasted it and loves it very much indeed, but even he hasn’t finished it."
+  )
 }
 
 test "a lie is shown with the fact that it contradicts, and earns nothing" {

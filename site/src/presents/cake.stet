@@ -24,7 +24,11 @@ pub const parcel = Present {
       liking(:me, :cake, at_most(-2), now),
       doing(:me, :finish, :cake, not_at_all, so_far),
     ]),
-    fact("The dog loves it very much indeed.", [liking(:dog, :cake, exactly(3), now)]),
+    fact("The dog has tasted it and loves it very much indeed, but even he hasn’t finished it.", [
+      doing(:dog, :taste, :cake, at_least(1), already),
+      liking(:dog, :cake, exactly(3), now),
+      doing(:dog, :finish, :cake, not_at_all, so_far),
+    ]),
   ],
   hopes: [
     Hope {

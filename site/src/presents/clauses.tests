@@ -49,7 +49,11 @@ const cake: List<Restatement> = [
     "IT IS NOT FRESH AND NOT STALE",
   ]),
   restate("You hate it, and you haven’t finished it.", ["I HATE IT", "I HAVE NOT FINISHED IT"]),
-  restate("The dog loves it very much indeed.", ["THE DOG LOVES IT VERY MUCH"]),
+  restate("The dog has tasted it and loves it very much indeed, but even he hasn’t finished it.", [
+    "THE DOG HAS TASTED IT",
+    "THE DOG LOVES IT VERY MUCH",
+    "THE DOG HAS NOT FINISHED IT",
+  ]),
 ]
 
 const clown: List<Restatement> = [
