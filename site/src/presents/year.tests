@@ -11,11 +11,24 @@ fn claimed(present: Present, text: Str) -> Text {
   strict_reading(sentence)
 }
 
-// What each line of a truthful note scores.
-fn points(present: Present, lines: [Str]) -> List<Int> {
+fn posted(present: Present, lines: [Str]) -> Review {
   board = Board.spelling(lines.map(line => spell(line)), present.tray)
     else panic("{present.name} lacks a magnet")
-  review = Review.of(board.note(), present)
+  Review.of(board.note(), present)
+}
+
+// The number that the page gives to the fact that a line contradicts.
+fn fact_against(present: Present, text: Str) -> Int? {
+  if posted(present, [text]).lines[0].verdict is :lie(_, at) { at + 1 } else { none }
+}
+
+fn is_returned(present: Present, text: Str) -> Bool {
+  posted(present, [text]).lines[0].verdict is :returned(_)
+}
+
+// What each line of a truthful note scores.
+fn points(present: Present, lines: [Str]) -> List<Int> {
+  review = posted(present, lines)
   expect review.lines.all(line => line.verdict is :accepted(_))
   review.lines.map(line => line.points())
 }
@@ -108,6 +121,15 @@ test "a feeling scores more with ALWAYS, and is judged just as it is without" {
   expect points(clown.parcel, ["I OFTEN LOVE YOU"]) == [2]
   expect points(cardigan.parcel, ["I WILL ALWAYS LIKE YOU"]) == [2]
   expect judge(spell("I WILL ALWAYS LIKE IT"), :cardigan, cardigan.parcel.facts) is :lie(_, 1)
+}
+
+test "a past tense is judged and scored without HAVE or HAS" {
+  expect points(cake.parcel, ["I NEVER TASTED SUCH CAKE"]) == [9]
+  expect points(cake.parcel, ["THE DOG TASTED IT"]) == [3]
+  expect points(perfume.parcel, ["EVERYONE NOTICED IT"]) == [3]
+  expect fact_against(cake.parcel, "THE DOG FINISHED IT") == 4
+  expect fact_against(cake.parcel, "I FINISHED IT") == 3
+  expect is_returned(socks.parcel, "I NEVER SEEN SUCH SOCKS")
 }
 
 test "each present's tempting lies are caught by the fact that a reader would point to" {

@@ -6,6 +6,10 @@
 //             | [HAVE | WILL | DO | CANNOT] [NOT | NEVER | OFTEN | ALWAYS] verb object [ending]
 //   ending    = extent  |  (MORE THAN | AS MUCH AS) rival
 //   extent    = VERY MUCH  |  DEARLY  |  ENOUGH
+//
+// These other wordings give just the Sentence that the usual one does:
+//
+//   I TASTED IT                          I HAVE TASTED IT
 import ./facts { Tense }
 import ./reader { Person, Reader, Subject, Unreadable }
 import ./sentence { Comparison, Deed, Description, Extent, Frequency, Remark, Sentence }
@@ -45,14 +49,14 @@ table agrees(particle: Particle, person: Person) -> Bool {
 }
 
 fn read_predicate(edit reader: Reader, subject: Subject) -> Remark {
-  some(:particle(helper)) = reader.peek() else return read_simple_present(edit reader, subject)
+  some(:particle(helper)) = reader.peek() else return read_without_helper(edit reader, subject)
   (tense, form): (Tense, Form?) = match helper {
     :am | :is | :are => (:present, none)
     :do | :does => (:present, :base)
     :have | :has => (:perfect, :participle)
     :will => (:future, :base)
     :cannot if not subject.is_nobody => (:ability, :base)
-    else => return read_simple_present(edit reader, subject)
+    else => return read_without_helper(edit reader, subject)
   }
 
   if not agrees(helper, subject.person()) { fail reader.stuck(:other_form) }
@@ -61,11 +65,11 @@ fn read_predicate(edit reader: Reader, subject: Subject) -> Remark {
   read_deed(edit reader, subject, tense, verb_form)
 }
 
-fn read_simple_present(edit reader: Reader, subject: Subject) -> Remark {
+fn read_without_helper(edit reader: Reader, subject: Subject) -> Remark {
   // NOT has to follow a helping verb, as in I DO NOT.
   if reader.sees(:not) { fail reader.stuck(:verb) }
   form: Form = if subject.person() == :third { :third_person } else { :base }
-  read_deed(edit reader, subject, :present, form)
+  read_deed(edit reader, subject, :present, form, may_be_past: true)
 }
 
 fn read_description(edit reader: Reader, subject: Subject) -> Remark {
@@ -81,20 +85,30 @@ fn read_description(edit reader: Reader, subject: Subject) -> Remark {
   :likeness(description, Comparison { is_strict, rival: read_rival(edit reader, [thing]) })
 }
 
-fn read_deed(edit reader: Reader, subject: Subject, tense: Tense, form: Form) -> Remark {
+fn read_deed(
+  edit reader: Reader,
+  subject: Subject,
+  tense: Tense,
+  form: Form,
+  may_be_past: Bool = false,
+) -> Remark {
   frequency = read_frequency(edit reader, subject, tense)
 
   // I QUITE LIKE IT says no more than I LIKE IT.
   needs_feeling = frequency == :unstated and reader.eat(:quite)
   some(:verb(verb, written_form)) = reader.peek() else fail reader.stuck(:verb)
   if needs_feeling and not verb.is_feeling() { fail reader.stuck(:feeling) }
-  if verb.spelling(written_form) != verb.spelling(form) { fail reader.stuck(:other_form) }
+
+  // I READ THEM could be either, and is taken for the present.
+  written = verb.spelling(written_form)
+  is_past = written != verb.spelling(form)
+  if is_past and not (may_be_past and written == verb.past()) { fail reader.stuck(:other_form) }
   reader.advance()
 
-  is_precedent = tense == :perfect and reader.sees(:such)
+  is_perfect = is_past or tense == :perfect
   deed = Deed {
     who: subject.thing,
-    tense: if is_precedent { :precedent } else { tense },
+    tense: if not is_perfect { tense } else if reader.sees(:such) { :precedent } else { :perfect },
     frequency,
     verb,
     thing: reader.object(),

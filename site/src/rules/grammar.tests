@@ -51,6 +51,19 @@ test "READ is both a base form and a participle" {
   _ = parse(spell("I HAVE READ THEM"), :poems)
 }
 
+test "a past tense stands for HAVE or HAS, if the magnet spells it and there's no NOT" {
+  expect read_socks("I NEVER PLAYED SUCH SOCKS") == read_socks("I HAVE NEVER PLAYED SUCH SOCKS")
+  expect read_socks("NOBODY KEPT THEM") == read_socks("NOBODY HAS KEPT THEM")
+  expect read_socks("THE DOG READ THEM") == read_socks("THE DOG HAS READ THEM")
+  expect read_socks("I READ THEM") == read_socks("I DO READ THEM")
+  expect read_socks("I NOT KEPT THEM") fails Unreadable { at: 1, need: :verb }
+  expect read_socks("I DO KEPT THEM") fails Unreadable { at: 2, need: :other_form }
+  expect read_socks("I WILL KEPT THEM") fails Unreadable { at: 2, need: :other_form }
+  for verb in ["SEEN", "WORN", "FORGOTTEN"] {
+    expect read_socks("I {verb} THEM") fails Unreadable { at: 1, need: :other_form }
+  }
+}
+
 test "the grammar says where it gave up, and why" {
   expect read_socks("") fails Unreadable { at: 0, need: :subject }
   expect read_socks("SOCKS VERY I") fails Unreadable { at: 0, need: :subject }

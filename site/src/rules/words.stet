@@ -101,6 +101,16 @@ pub fn Verb.spelling(self, form: Form) -> Str {
   }
 }
 
+// No magnet is printed with a past tense, but most verbs spell theirs as they do their participle.
+pub fn Verb.past(self) -> Str {
+  match self {
+    :see => "saw"
+    :wear => "wore"
+    :forget => "forgot"
+    else => @participle
+  }
+}
+
 // The small words that hold a sentence together.
 pub type Particle =
   | i
