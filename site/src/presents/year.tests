@@ -132,6 +132,13 @@ test "a past tense is judged and scored without HAVE or HAS" {
   expect is_returned(socks.parcel, "I NEVER SEEN SUCH SOCKS")
 }
 
+test "OFTEN and ALWAYS are judged and scored at the end of a clause" {
+  expect points(clown.parcel, ["I THINK_OF IT OFTEN"]) == [6]
+  expect fact_against(clown.parcel, "I THINK_OF IT ALWAYS") == 3
+  expect points(cardigan.parcel, ["I WILL KEEP IT ALWAYS"]) == [9]
+  expect is_returned(cardigan.parcel, "I WILL NOT KEEP IT ALWAYS")
+}
+
 test "each present's tempting lies are caught by the fact that a reader would point to" {
   lies: List<List<(Text, Int)>> = [
     [

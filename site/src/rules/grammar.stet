@@ -10,6 +10,9 @@
 // These other wordings give just the Sentence that the usual one does:
 //
 //   I TASTED IT                          I HAVE TASTED IT
+//   WHENEVER I PLAY IT I LOVE YOU        I LOVE YOU WHENEVER I PLAY IT
+//   I PLAY IT OFTEN                      I OFTEN PLAY IT
+//   I DEARLY LOVE YOU                    I LOVE YOU DEARLY
 import ./facts { Tense }
 import ./reader { Person, Reader, Subject, Unreadable }
 import ./sentence { Comparison, Deed, Description, Extent, Frequency, Remark, Sentence }
@@ -17,20 +20,27 @@ import ./words { Form, Particle, Thing, Verb, Word }
 
 pub fn parse(words: [Word], gift: Thing) -> Sentence fails Unreadable {
   var reader = Reader(words, gift)
-  is_thanks = reader.peek() == Word.verb(:thank, :base)
+  var condition = read_condition(edit reader)
+  early_asides = reader.asides.size
+
+  is_thanks = reader.peek() == Word.verb(:thank, :base) and condition is none
   subject = if is_thanks { Subject { thing: :me } } else { reader.subject() }
   remark = read_predicate(edit reader, subject)
 
   // A list or a comparison takes no condition, since it wouldn't be clear how much that covered.
-  var condition: Deed? = none
-  if remark is :description(_) and not subject.is_nobody and reader.sees(:and) {
-    reader.further_descriptions(subject.thing)
-  } else if remark is (:description(_) | :deed(_)) and reader.eat(:whenever) {
-    condition = read_condition(edit reader)
+  if condition is none {
+    if remark is :description(_) and not subject.is_nobody and reader.sees(:and) {
+      reader.further_descriptions(subject.thing)
+    } else if remark is :description(_) | :deed(_) {
+      condition = read_condition(edit reader)
+    }
   }
 
   if reader.peek() is not none { fail reader.stuck(:full_stop) }
-  Sentence { remark, condition, asides: reader.asides }
+
+  // The condition's adjectives are listed last, wherever it stands.
+  asides = reader.asides[early_asides..] + reader.asides[..early_asides]
+  Sentence { remark, condition, asides }
 }
 
 // Whether the grammar has no objection to any of these words, though it may want more of them.
@@ -75,8 +85,8 @@ fn read_without_helper(edit reader: Reader, subject: Subject) -> Remark {
 fn read_description(edit reader: Reader, subject: Subject) -> Remark {
   thing = subject.thing
   is_negated = subject.is_nobody or reader.eat(:not)
-  is_strict = reader.eat(:more)
-  is_comparison = is_strict or reader.eat(:as)
+  is_strict = reader.sees(:more)
+  is_comparison = not reader.began_with(:whenever) and (reader.eat(:more) or reader.eat(:as))
   degree = if not is_comparison { reader.degree() } else { :plain }
   description = Description { thing, is_negated, degree, adjective: reader.adjective() }
   if not is_comparison { return :description(description) }
@@ -92,39 +102,53 @@ fn read_deed(
   form: Form,
   may_be_past: Bool = false,
 ) -> Remark {
+  has_subject = reader.at > 0
   frequency = read_frequency(edit reader, subject, tense)
 
   // I QUITE LIKE IT says no more than I LIKE IT.
-  needs_feeling = frequency == :unstated and reader.eat(:quite)
+  is_quite = frequency == :unstated and reader.eat(:quite)
+  is_dearly = reader.eat(:dearly)
+  if is_dearly and reader.peek() is not some(:verb(:love, _)) { fail reader.stuck(:love) }
   some(:verb(verb, written_form)) = reader.peek() else fail reader.stuck(:verb)
-  if needs_feeling and not verb.is_feeling() { fail reader.stuck(:feeling) }
+  if is_quite and not verb.is_feeling() { fail reader.stuck(:feeling) }
+  if verb == :thank and reader.began_with(:whenever) { fail reader.stuck(:other_verb) }
 
-  // I READ THEM could be either, and is taken for the present.
+  // I READ THEM could be past or present, and is taken for the present.
   written = verb.spelling(written_form)
   is_past = written != verb.spelling(form)
   if is_past and not (may_be_past and written == verb.past()) { fail reader.stuck(:other_form) }
   reader.advance()
 
   is_perfect = is_past or tense == :perfect
-  deed = Deed {
+  var deed = Deed {
     who: subject.thing,
     tense: if not is_perfect { tense } else if reader.sees(:such) { :precedent } else { :perfect },
     frequency,
     verb,
     thing: reader.object(),
-    extent: read_extent(edit reader, verb, tense),
+    extent: if is_dearly { :very_much } else { :unstated },
   }
 
+  // OFTEN or ALWAYS may end the clause, but only if it could have come before the verb.
+  if frequency == :unstated and has_subject and not is_quite {
+    deed.frequency = read_habit(edit reader)
+    if deed.frequency != :unstated {
+      return if verb == :thank { :thanks(deed, none) } else { :deed(deed) }
+    }
+  }
+
+  if not is_dearly { deed.extent = read_extent(edit reader, verb, tense) }
   read_ending(edit reader, deed)
 }
 
 fn read_frequency(edit reader: Reader, subject: Subject, tense: Tense) -> Frequency {
   if tense == :ability { return :not }
   if subject.is_nobody or reader.eat(:never) { return :never }
-  if reader.eat(:not) { return :not }
-  if reader.eat(:often) { return :often }
-  if reader.eat(:always) { return :always }
-  :unstated
+  if reader.eat(:not) { :not } else { read_habit(edit reader) }
+}
+
+fn read_habit(edit reader: Reader) -> Frequency {
+  if reader.eat(:often) { :often } else if reader.eat(:always) { :always } else { :unstated }
 }
 
 fn read_extent(edit reader: Reader, verb: Verb, tense: Tense) -> Extent {
@@ -143,7 +167,8 @@ fn read_ending(edit reader: Reader, deed: Deed) -> Remark {
     return :thanks(deed, if reader.eat(:for) { reader.object() } else { none })
   }
 
-  is_comparable = deed.verb.is_feeling() and deed.extent == :unstated
+  is_comparable =
+    deed.verb.is_feeling() and deed.extent == :unstated and not reader.began_with(:whenever)
   if not (is_comparable and (reader.sees(:more) or reader.sees(:as))) { return :deed(deed) }
 
   is_strict = reader.sees(:more)
@@ -165,7 +190,8 @@ fn read_rival(edit reader: Reader, named: [Thing]) -> Thing {
   rival
 }
 
-fn read_condition(edit reader: Reader) -> Deed {
+fn read_condition(edit reader: Reader) -> Deed? {
+  if not reader.eat(:whenever) { return none }
   reader.insist_on(:i, :use_of_gift)
   some(:verb(verb, form)) = reader.peek() else fail reader.stuck(:use_of_gift)
   if verb is not (:wear | :taste | :play | :read) { fail reader.stuck(:use_of_gift) }

@@ -1,4 +1,4 @@
-import ./words { spell }
+import ./words { spell, write_out }
 
 fn read_socks(text: Str) -> Sentence { parse(spell(text), :socks) }
 
@@ -61,6 +61,52 @@ test "a past tense stands for HAVE or HAS, if the magnet spells it and there's n
   expect read_socks("I WILL KEPT THEM") fails Unreadable { at: 2, need: :other_form }
   for verb in ["SEEN", "WORN", "FORGOTTEN"] {
     expect read_socks("I {verb} THEM") fails Unreadable { at: 1, need: :other_form }
+  }
+}
+
+test "WHENEVER may come first, but still takes no list, comparison, thanks or second WHENEVER" {
+  expect read_socks("WHENEVER I WEAR THE WARM SOCKS I LOVE YOUR SOFT HAT")
+    == read_socks("I LOVE YOUR SOFT HAT WHENEVER I WEAR THE WARM SOCKS")
+
+  first = "WHENEVER I WEAR THEM"
+  expect read_socks(first) fails Unreadable { at: 4, need: :subject }
+  expect read_socks("{first} THEY ARE WARM AND SOFT") fails Unreadable { at: 7, need: :full_stop }
+  expect read_socks("{first} THEY ARE AS WARM AS YOU") fails Unreadable { at: 6, need: :adjective }
+  expect read_socks("{first} I LIKE IT MORE THAN YOU") fails Unreadable { at: 7, need: :full_stop }
+  expect read_socks("{first} THANK YOU") fails Unreadable { at: 4, need: :subject }
+  expect read_socks("{first} I THANK YOU") fails Unreadable { at: 5, need: :other_verb }
+  expect read_socks("{first} I LOVE YOU {first}") fails Unreadable { at: 7, need: :full_stop }
+}
+
+// The words from the first one that doesn't fit.
+fn left_unread(text: Str) -> Text {
+  _ = read_socks(text) catch problem { return write_out(spell(text)[problem.at..]) }
+  panic("she can read {text}")
+}
+
+test "OFTEN or ALWAYS may end its clause, straight after the object, if it could precede the verb" {
+  expect read_socks("I DEARLY LOVED YOU ALWAYS WHENEVER I WEAR THEM")
+    == read_socks("I HAVE ALWAYS LOVED YOU DEARLY WHENEVER I WEAR THEM")
+  expect read_socks("I THANK YOU OFTEN") == read_socks("I OFTEN THANK YOU")
+  expect left_unread("I LOVE YOU ALWAYS VERY MUCH") == "VERY MUCH"
+  expect left_unread("I LIKE THEM OFTEN MORE THAN YOU") == "MORE THAN YOU"
+  expect left_unread("I THANK YOU OFTEN FOR THEM") == "FOR THEM"
+  for start in [
+    "I NEVER WEAR THEM", "NOBODY WEARS THEM", "I CANNOT WEAR THEM", "I OFTEN WEAR THEM",
+    "I QUITE LIKE THEM", "I LOVE YOU DEARLY", "THANK YOU", "I THANK YOU FOR THEM",
+    "I LIKE THEM MORE THAN YOU", "I LOVE YOU WHENEVER I WEAR THEM", "THEY ARE WARM",
+  ] {
+    expect left_unread("{start} ALWAYS") == "ALWAYS"
+  }
+}
+
+test "DEARLY may come straight before LOVE, if it could come after the object" {
+  expect read_socks("THE DOG DEARLY LOVES YOU") == read_socks("THE DOG LOVES YOU DEARLY")
+  expect read_socks("I DEARLY LIKE YOU") fails Unreadable { at: 2, need: :love }
+  expect left_unread("I DEARLY NEVER LOVE YOU") == "NEVER LOVE YOU"
+  expect left_unread("I CANNOT DEARLY LOVE YOU ENOUGH") == "ENOUGH"
+  for ending in ["DEARLY", "VERY MUCH", "MORE THAN THE DOG"] {
+    expect left_unread("I DEARLY LOVE YOU {ending}") == ending
   }
 }
 

@@ -12,6 +12,8 @@ pub table Need | text: Str {
   adjective    | "a describing word"
   verb         | "a verb"
   feeling      | "a verb of feeling"
+  love         | "LOVE"
+  other_verb   | "a verb other than THANK, which can’t go with WHENEVER"
   other_form   | "a different form of the verb"
   comparison   | "the rest of the comparison"
   rival        | "something else to compare with"
@@ -36,6 +38,10 @@ pub fn Reader.new(words: [Word], gift: Thing) -> Reader { Reader { words, gift }
 pub fn Reader.peek(self) -> Word? { @words.get(@at) }
 
 pub fn Reader.sees(self, particle: Particle) -> Bool { @peek() == Word.particle(particle) }
+
+pub fn Reader.began_with(self, particle: Particle) -> Bool {
+  @words.first() == Word.particle(particle)
+}
 
 pub fn Reader.advance(edit self) { @at += 1 }
 
