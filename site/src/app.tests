@@ -48,6 +48,12 @@ test "the spare words that could come next are underlined" {
   expect tab.texts(css(".fits")) == ["LOVELY", "KIND", "QUITE", "VERY"]
 }
 
+test "WHENEVER and MOTHS are underlined on an empty line, and SOCKS isn't" {
+  tab = open_tab("/")
+  tab.click(css("#open-more-socks"))
+  expect tab.texts(css(".fits")).join(" ") == "I I I YOU YOU THEY MOTHS THE YOUR SUCH WHENEVER"
+}
+
 test "each present keeps its own note, even after a reload" {
   tab = open_tab("/")
   write(tab, ["THANK YOU", "THEY ARE WARM"])

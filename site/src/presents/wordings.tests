@@ -83,20 +83,70 @@ fn with_dearly_first(words: [Word]) -> List<Word>? {
   inserted(without(words, end), verb, :particle(:dearly))
 }
 
+fn is_description(words: [Word]) -> Bool { words.any(word => word is :particle(:am | :is | :are)) }
+
+fn without_am(words: [Word]) -> List<Word>? {
+  if words is [.., :particle(:i), :particle(:am)] { without(words, words.size - 1) } else { none }
+}
+
+fn with_am(words: [Word]) -> List<Word>? {
+  if is_description(words) and words is [.., :particle(:i)] { words + spell("AM") } else { none }
+}
+
+fn with_the_moths(words: [Word]) -> List<Word>? {
+  if words[0] is :noun(:moths) { spell("THE") + words } else { none }
+}
+
+fn with_just_moths(words: [Word]) -> List<Word>? {
+  if words is [:particle(:the), :noun(:moths), ..] { without(words, 0) } else { none }
+}
+
+// The position of the word after the last adjective that's said of the subject.
+fn description_end(words: [Word]) -> Int? {
+  clause = words[..words.find(:particle(:whenever)) else words.size]
+  if not is_description(clause) or clause.any(word => word is :particle(:more | :as)) {
+    return none
+  }
+
+  (try clause.find_last_where(word => word is :adjective(_))) + 1
+}
+
+fn own_noun(words: [Word], gift: Thing) -> Word? {
+  subject = try words.first_where(ends_subject)
+  noun = if subject is :particle(:it | :they) { Word.noun(gift) } else { subject }
+  if noun is :noun(:socks | :cake | :perfume | :poems | :bagpipes | :singing) { noun } else { none }
+}
+
+fn without_own_noun(words: [Word], gift: Thing) -> List<Word>? {
+  end = try description_end(words)
+  if words.get(end) == try own_noun(words, gift) { without(words, end) } else { none }
+}
+
+fn with_own_noun(words: [Word], gift: Thing) -> List<Word>? {
+  end = try description_end(words)
+  if ends_clause(words, end) { inserted(words, end, try own_noun(words, gift)) } else { none }
+}
+
 pub fn usual_wording(words: [Word], gift: Thing) -> List<Word> {
   var usual = with_whenever_last(words) else words.list()
   usual = with_habit_first(usual) else usual
   usual = with_dearly_last(usual) else usual
+  usual = without_am(usual) else usual
+  usual = with_the_moths(usual) else usual
+  usual = without_own_noun(usual, gift) else usual
   with_have(usual, gift) else usual
 }
 
 // Each of these is one step from the sentence. Putting WHENEVER first is always the last step.
-fn other_wordings(words: [Word]) -> List<List<Word>> {
+fn other_wordings(words: [Word], gift: Thing) -> List<List<Word>> {
   if words[0] is :particle(:whenever) { return [] }
   [
     without_have(words),
     with_habit_last(words),
     with_dearly_first(words),
+    with_am(words),
+    with_just_moths(words),
+    with_own_noun(words, gift),
     with_whenever_first(words),
   ].filter_map(other => other)
 }
@@ -120,7 +170,7 @@ test "another wording is read exactly when the usual one is, and as the same sen
   (tray, gift) = trays[each(0..trays.size)]
   for words in all_sentences(tray, gift) {
     sentence = reading(words, gift)
-    wordings = other_wordings(words) + [usual_wording(words, gift)]
+    wordings = other_wordings(words, gift) + [usual_wording(words, gift)]
     differing = wordings.filter(other => reading(other, gift) != sentence)
     expect differing.map(other => "{write_out(words)}, {write_out(other)}") == []
   }

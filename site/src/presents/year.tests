@@ -139,6 +139,19 @@ test "OFTEN and ALWAYS are judged and scored at the end of a clause" {
   expect is_returned(cardigan.parcel, "I WILL NOT KEEP IT ALWAYS")
 }
 
+test "WHENEVER first, DEARLY first, a bare MOTHS and THAN I AM score as their usual wordings do" {
+  note: List<Str> = ["WHENEVER I WEAR THEM I THINK_OF YOU", "I DEARLY LOVE YOU", "MOTHS LOVE THEM"]
+  expect points(more_socks.parcel, note) == [7, 9, 2]
+  expect posted(more_socks.parcel, note).outcome(more_socks.parcel.par).hearts == 2
+  expect points(perfume.parcel, ["NOBODY IS MORE OVERWHELMED THAN I AM"]) == [3]
+}
+
+test "a noun after the adjective changes nothing, if it's the subject's own" {
+  expect points(socks.parcel, ["THEY ARE QUITE WARM SOCKS"]) == [6]
+  expect fact_against(socks.parcel, "THEY ARE VERY WARM SOCKS") == 2
+  expect is_returned(socks.parcel, each("YOU ARE KIND SOCKS", "THEY ARE SOCKS", "SOCKS ARE WARM"))
+}
+
 test "each present's tempting lies are caught by the fact that a reader would point to" {
   lies: List<List<(Text, Int)>> = [
     [

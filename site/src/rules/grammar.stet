@@ -13,6 +13,9 @@
 //   WHENEVER I PLAY IT I LOVE YOU        I LOVE YOU WHENEVER I PLAY IT
 //   I PLAY IT OFTEN                      I OFTEN PLAY IT
 //   I DEARLY LOVE YOU                    I LOVE YOU DEARLY
+//   YOU ARE AS KIND AS I AM              YOU ARE AS KIND AS I
+//   MOTHS LOVE THEM                      THE MOTHS LOVE THEM
+//   THEY ARE WARM SOCKS                  THEY ARE WARM
 import ./facts { Tense }
 import ./reader { Person, Reader, Subject, Unreadable }
 import ./sentence { Comparison, Deed, Description, Extent, Frequency, Remark, Sentence }
@@ -26,14 +29,14 @@ pub fn parse(words: [Word], gift: Thing) -> Sentence fails Unreadable {
   is_thanks = reader.peek() == Word.verb(:thank, :base) and condition is none
   subject = if is_thanks { Subject { thing: :me } } else { reader.subject() }
   remark = read_predicate(edit reader, subject)
+  is_description = remark is :description(_)
+  is_list = is_description and not subject.is_nobody and condition is none and reader.sees(:and)
+  if is_list { reader.further_descriptions(subject.thing) }
+  if is_description and subject.thing.names_a_sort() { reader.eat_noun(subject.thing) }
 
   // A list or a comparison takes no condition, since it wouldn't be clear how much that covered.
-  if condition is none {
-    if remark is :description(_) and not subject.is_nobody and reader.sees(:and) {
-      reader.further_descriptions(subject.thing)
-    } else if remark is :description(_) | :deed(_) {
-      condition = read_condition(edit reader)
-    }
+  if condition is none and not is_list and remark is (:description(_) | :deed(_)) {
+    condition = read_condition(edit reader)
   }
 
   if reader.peek() is not none { fail reader.stuck(:full_stop) }
@@ -92,7 +95,9 @@ fn read_description(edit reader: Reader, subject: Subject) -> Remark {
   if not is_comparison { return :description(description) }
 
   reader.insist_on(if is_strict { :than } else { :as }, :comparison)
-  :likeness(description, Comparison { is_strict, rival: read_rival(edit reader, [thing]) })
+  rival = read_rival(edit reader, [thing])
+  if rival == :me { reader.eat(:am) }
+  :likeness(description, Comparison { is_strict, rival })
 }
 
 fn read_deed(

@@ -110,6 +110,37 @@ test "DEARLY may come straight before LOVE, if it could come after the object" {
   }
 }
 
+test "only a comparison of adjectives may end in I AM" {
+  expect read_socks("YOU ARE AS KIND AS I AM") == read_socks("YOU ARE AS KIND AS I")
+  expect left_unread("I AM AS KIND AS YOU AM") == "AM"
+  expect left_unread("NOBODY LIKES THEM MORE THAN I AM") == "AM"
+}
+
+test "MOTHS needs no THE, but only as the whole subject" {
+  expect read_socks("MOTHS ARE KIND") == read_socks("THE MOTHS ARE KIND")
+  expect left_unread("KIND MOTHS LOVE THEM") == "KIND MOTHS LOVE THEM"
+  expect left_unread("I LOVE MOTHS") == "MOTHS"
+  expect left_unread("I LOVE THEM MORE THAN MOTHS DO") == "MOTHS DO"
+}
+
+test "a description may have its subject's own noun after the last adjective" {
+  expect read_socks("THEY ARE WARM AND NOT ITCHY SOCKS")
+    == read_socks("THEY ARE WARM AND NOT ITCHY")
+  for start in [
+    "THE CAKE IS", "THE PERFUME IS", "THE POEMS ARE", "THE BAGPIPES ARE", "YOUR SINGING IS",
+  ] {
+    noun = start.words().list()[1]
+    expect read_socks("{start} LOVELY {noun}") == read_socks("{start} LOVELY")
+  }
+
+  expect left_unread("THEY ARE WARM SOCKS AND SOFT") == "AND SOFT"
+  expect left_unread("THEY ARE WARM CAKE") == "CAKE"
+  expect left_unread("YOUR HAT IS WARM HAT") == "HAT"
+  expect left_unread("MOTHS ARE KIND MOTHS") == "MOTHS"
+  expect left_unread("THEY ARE AS WARM SOCKS AS YOU") == "SOCKS AS YOU"
+  expect left_unread("THEY ARE AS WARM AS YOU SOCKS") == "SOCKS"
+}
+
 test "the grammar says where it gave up, and why" {
   expect read_socks("") fails Unreadable { at: 0, need: :subject }
   expect read_socks("SOCKS VERY I") fails Unreadable { at: 0, need: :subject }

@@ -51,6 +51,12 @@ pub fn Reader.eat(edit self, particle: Particle) -> ignorable Bool {
   true
 }
 
+pub fn Reader.eat_noun(edit self, thing: Thing) -> ignorable Bool {
+  if @peek() != Word.noun(thing) { return false }
+  @advance()
+  true
+}
+
 pub fn Reader.insist_on(edit self, particle: Particle, need: Need) {
   if not @eat(particle) { fail @stuck(need) }
 }
@@ -74,6 +80,7 @@ pub fn Reader.subject(edit self) -> Subject {
   if @eat(:it) or @eat(:they) { return Subject { thing: @gift } }
   if @eat(:everyone) { return Subject { thing: :everyone } }
   if @eat(:nobody) { return Subject { thing: :everyone, is_nobody: true } }
+  if @eat_noun(:moths) { return Subject { thing: :moths } }
   Subject { thing: @noun_phrase(:subject) }
 }
 

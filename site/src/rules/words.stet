@@ -27,6 +27,11 @@ pub fn Thing.is_alive(self) -> Bool { @role is :writer | :reader | :bystander }
 // Whether the aunt takes a remark about it personally.
 pub fn Thing.is_dear(self) -> Bool { @role is :reader | :gift | :belonging }
 
+// Whether its noun can name a sort of thing, with no THE, as in THEY ARE WARM SOCKS.
+pub fn Thing.names_a_sort(self) -> Bool {
+  self is :socks | :cake | :perfume | :poems | :bagpipes | :singing
+}
+
 // A respect in which a thing can be better or worse, or just more or less.
 pub type Quality =
   | looks
