@@ -29,6 +29,15 @@ pub fn narrowed(known: Fact, claimed: [Statement]) -> Fact? {
   whole
 }
 
+// The words of a generality's object, such as VERY WARM SOCKS. This goes by the magnets alone.
+pub fn general_object(words: [Word]) -> List<Word>? {
+  verb = try words.find_where(word => word is :verb(:like | :love | :hate, _))
+  rest = words[verb + 1..]
+  noun = try rest.find_where(word => word is not (:adjective(_) | :particle(:quite | :very)))
+  is_sort = rest[noun] is :noun(:socks | :cake | :perfume | :poems | :bagpipes | :singing)
+  if is_sort { rest[..noun + 1].list() } else { none }
+}
+
 pub fn all_sentences(tray: [Word], gift: Thing) -> List<List<Word>> {
   var found = List<List<Word>>(), words = List<Word>()
   add_sentences(edit found, edit words, tray, gift)

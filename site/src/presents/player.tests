@@ -8,7 +8,7 @@ const levels: List<Int> = [-4, -3, -2, -1, 0, 1, 2, 3, 4]
 
 // Takes one part of a reading, of those that "; and" joins.
 pub fn understood(part: Str) -> List<Statement> {
-  if part.starts_with("nothing, ") { return [] }
+  if part.starts_with("nothing, ") or part.contains(" in general") { return [] }
   choices = part.strip_prefix("either ") else return understood_plainly(part)
   (first, some(second)) = choices.cut_text(", or ") else panic("no second choice in {part}")
   [:within(escape)] = understood_plainly(first) else panic("an odd first choice in {part}")

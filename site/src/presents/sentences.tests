@@ -8,7 +8,7 @@ import ../rules/sentence { Remark, Sentence }
 import ../rules/verdict { judge }
 import ../rules/wording { strict_reading }
 import ../rules/words { Verb, Word, spell, write_out }
-import ./helpers { all_sentences, bears_out, narrowed, nothing_known }
+import ./helpers { all_sentences, bears_out, general_object, narrowed, nothing_known }
 import ./player { understood }
 import ./shorthand { already, doing, fact, not_at_all, quality, so_far }
 import ./year { presents }
@@ -143,7 +143,8 @@ test "what the page says that a sentence claims is just what it's judged on" {
 fn is_denial(remark: Remark) -> Bool {
   match remark {
     :description(description) | :likeness(description, _) => description.is_negated
-    :deed(deed) | :preference(deed, _) | :thanks(deed, _) => deed.is_negated()
+    :deed(deed) | :preference(deed, _) | :thanks(deed, _) | :generality(deed, _) =>
+      deed.is_negated()
   }
 }
 
@@ -158,6 +159,10 @@ test "the grammar drops no adjective and no denial" {
     var kept = List<Word>()
     for remark in remarks {
       if remark is (:description(one) | :likeness(one, _)) { kept.push(:adjective(one.adjective)) }
+    }
+
+    if sentence.remark is :generality(_, qualifiers) {
+      kept += qualifiers.map(one => Word.adjective(one.adjective))
     }
 
     expect words.filter(word => word is :adjective(_) and not kept.has(word)) == []
@@ -189,6 +194,22 @@ test "only thanks are shown to claim nothing beyond their adjectives" {
     } else {
       expect (text, further_parts) == (text, 1)
       expect (text, parts[0].contains(" for ")) == (text, words.has(:particle(:for)))
+    }
+  }
+}
+
+test "just the generalities are shown as such, and none has a word that it mustn't" {
+  set_time_limit(300s)
+  present = presents[each(0..presents.size)]
+  forbidden = spell("NOT NEVER NOBODY CANNOT ALWAYS MORE AS WHENEVER")
+  for words in all_sentences(present.tray, present.gift) {
+    reading = strict_reading(parse(words, present.gift))
+    if general_object(words) is some(object) {
+      glossed = write_out(object).replace("POWERFUL", "STRONG").replace("OVERWHELMED", "SHAKEN")
+      expect reading.contains(" {glossed.lower_ascii()} in general")
+      expect words.filter(word => forbidden.has(word)) == []
+    } else {
+      expect not reading.contains("in general")
     }
   }
 }

@@ -5,7 +5,7 @@ import ../rules/grammar { parse }
 import ../rules/review { Review }
 import ../rules/wording { fond_reading, strict_reading }
 import ../rules/words { Word, spell, write_out }
-import ./helpers { all_sentences }
+import ./helpers { all_sentences, general_object }
 import ./wordings { usual_wording }
 import ./year { presents }
 
@@ -83,14 +83,15 @@ const settled: List<Settled> = [
 ]
 
 // A line that's returned isn't among the sentences, so this also notices if more or fewer are.
-// Only the usual wordings are pinned, and wordings.tests ties the others to them.
+// Only the usual wordings are pinned, and wordings.tests ties the others to them. Generalities
+// are left to sentences.tests.
 test "every sentence keeps its claim, verdict and score, and every lie names the same fact" {
   set_time_limit(300s)
   before = settled[each(0..settled.size)]
   present = presents.first_where(one => one.id == before.id) else panic("{before.id} has gone")
   var counts = List.filled(present.facts.size + 1, 0), verdicts = "", readings = ""
   for words in all_sentences(before.tray, present.gift) {
-    if usual_wording(words, present.gift) != words { continue }
+    if usual_wording(words, present.gift) != words or general_object(words) is not none { continue }
     line = Review.of([words], present).lines[0]
     number = if line.verdict is :lie(_, at) { at + 1 } else { 0 }
     counts[number] += 1

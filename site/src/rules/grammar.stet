@@ -4,8 +4,12 @@
 //   predicate = be [NOT] [degree] adjective [AND [NOT] [degree] adjective]…
 //             | be [NOT] (MORE adjective THAN | AS adjective AS) rival
 //             | [HAVE | WILL | DO | CANNOT] [NOT | NEVER | OFTEN | ALWAYS] verb object [ending]
+//             | the same, with LIKE, LOVE or HATE, and a sort in place of the object
 //   ending    = extent  |  (MORE THAN | AS MUCH AS) rival
 //   extent    = VERY MUCH  |  DEARLY  |  ENOUGH
+//   sort      = [[degree] adjective]… (SOCKS | CAKE | PERFUME | POEMS | BAGPIPES | SINGING)
+//
+// A sentence with a sort is a generality, and takes no denial, ALWAYS, comparison or WHENEVER.
 //
 // These other wordings give just the Sentence that the usual one does:
 //
@@ -18,7 +22,7 @@
 //   THEY ARE WARM SOCKS                  THEY ARE WARM
 import ./facts { Tense }
 import ./reader { Person, Reader, Subject, Unreadable }
-import ./sentence { Comparison, Deed, Description, Extent, Frequency, Remark, Sentence }
+import ./sentence { Comparison, Deed, Description, Extent, Frequency, Qualifier, Remark, Sentence }
 import ./words { Form, Particle, Thing, Verb, Word }
 
 pub fn parse(words: [Word], gift: Thing) -> Sentence fails Unreadable {
@@ -125,25 +129,56 @@ fn read_deed(
   reader.advance()
 
   is_perfect = is_past or tense == :perfect
-  var deed = Deed {
+  read_object(edit reader, Opening {
     who: subject.thing,
     tense: if not is_perfect { tense } else if reader.sees(:such) { :precedent } else { :perfect },
     frequency,
     verb,
-    thing: reader.object(),
-    extent: if is_dearly { :very_much } else { :unstated },
+    is_dearly,
+    has_room_for_habit: frequency == :unstated and has_subject and not is_quite,
+  })
+}
+
+// A deed, as far as its verb. `has_room_for_habit` says that OFTEN or ALWAYS could have been in it.
+data Opening {
+  who: Thing,
+  tense: Tense,
+  frequency: Frequency,
+  verb: Verb,
+  is_dearly: Bool,
+  has_room_for_habit: Bool,
+}
+
+// Reads a verb's object, and the rest of its clause.
+fn read_object(edit reader: Reader, opening: Opening) -> Remark {
+  Opening { who, tense, frequency, verb, is_dearly, has_room_for_habit } = opening
+  is_general = verb.is_feeling() and reader.sees_sort()
+  if is_general and (frequency is (:not | :never | :always) or reader.began_with(:whenever)) {
+    fail reader.stuck(:particular)
   }
 
-  // OFTEN or ALWAYS may end the clause, but only if it could have come before the verb.
-  if frequency == :unstated and has_subject and not is_quite {
-    deed.frequency = read_habit(edit reader)
-    if deed.frequency != :unstated {
-      return if verb == :thank { :thanks(deed, none) } else { :deed(deed) }
-    }
+  qualifiers: List<Qualifier> = if is_general { reader.qualifiers() } else { [] }
+  thing = if is_general { reader.sort() } else { reader.object() }
+  if is_general { refuse_beyond_generality(reader) }
+
+  var deed = Deed { who, tense, frequency, verb, thing }
+  if has_room_for_habit { deed.frequency = read_habit(edit reader) }
+  has_ended = deed.frequency != frequency
+  if is_dearly {
+    deed.extent = :very_much
+  } else if not has_ended {
+    deed.extent = read_extent(edit reader, verb, tense)
   }
 
-  if not is_dearly { deed.extent = read_extent(edit reader, verb, tense) }
-  read_ending(edit reader, deed)
+  if not is_general { return read_ending(edit reader, deed, has_ended) }
+  refuse_beyond_generality(reader)
+  :generality(deed, qualifiers)
+}
+
+fn refuse_beyond_generality(reader: Reader) {
+  if reader.peek() is some(:particle(:always | :more | :as | :whenever)) {
+    fail reader.stuck(:general_stop)
+  }
 }
 
 fn read_frequency(edit reader: Reader, subject: Subject, tense: Tense) -> Frequency {
@@ -167,13 +202,14 @@ fn read_extent(edit reader: Reader, verb: Verb, tense: Tense) -> Extent {
   :unstated
 }
 
-fn read_ending(edit reader: Reader, deed: Deed) -> Remark {
+// `has_ended` says that OFTEN or ALWAYS came after the object, so the clause can have no more.
+fn read_ending(edit reader: Reader, deed: Deed, has_ended: Bool) -> Remark {
   if deed.verb == :thank {
-    return :thanks(deed, if reader.eat(:for) { reader.object() } else { none })
+    return :thanks(deed, if not has_ended and reader.eat(:for) { reader.object() } else { none })
   }
 
-  is_comparable =
-    deed.verb.is_feeling() and deed.extent == :unstated and not reader.began_with(:whenever)
+  if has_ended or reader.began_with(:whenever) { return :deed(deed) }
+  is_comparable = deed.verb.is_feeling() and deed.extent == :unstated
   if not (is_comparable and (reader.sees(:more) or reader.sees(:as))) { return :deed(deed) }
 
   is_strict = reader.sees(:more)

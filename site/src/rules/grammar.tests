@@ -141,6 +141,40 @@ test "a description may have its subject's own noun after the last adjective" {
   expect left_unread("THEY ARE AS WARM AS YOU SOCKS") == "SOCKS"
 }
 
+test "six nouns may be liked, loved or hated in general" {
+  noun = each("SOCKS", "CAKE", "PERFUME", "POEMS", "BAGPIPES", "SINGING")
+  sentence =
+    read_socks("I {each("LIKE", "LOVED", "WILL HATE")} {each("", "VERY WARM SOFT")} {noun}")
+  expect sentence.remark is :generality(deed, _) and [Word.noun(deed.thing)] == spell(noun)
+  expect sentence.asides == []
+}
+
+test "nothing else is a generality" {
+  expect read_socks("I WEAR SOCKS") fails Unreadable { at: 2, need: :object }
+  expect read_socks("I LOVE HAT") fails Unreadable { at: 2, need: :object }
+  expect read_socks("I LOVE WARM HAT") fails Unreadable { at: 3, need: :sort }
+  expect left_unread("THANK YOU FOR SOCKS") == "SOCKS"
+  expect left_unread("I LOVE YOU MORE THAN SOCKS") == "SOCKS"
+}
+
+test "a generality takes no denial, ALWAYS, comparison or WHENEVER" {
+  sort = each("SOCKS", "WARM SOCKS")
+  for start in [
+    "I NEVER HATE", "I DO NOT HATE", "I CANNOT LOVE", "NOBODY HATES",
+    "I ALWAYS LOVE", "WHENEVER I WEAR THEM I LOVE",
+  ] {
+    expect read_socks("{start} {sort}") fails Unreadable { need: :particular, .. }
+  }
+
+  for ending in ["ALWAYS", "MORE THAN YOU", "AS MUCH AS YOU", "WHENEVER I WEAR THEM"] {
+    expect read_socks("I LOVE SOCKS {ending}") fails Unreadable { at: 3, need: :general_stop }
+    expect read_socks("I LOVE SOCKS DEARLY {ending}") fails Unreadable {
+      at: 4,
+      need: :general_stop,
+    }
+  }
+}
+
 test "the grammar says where it gave up, and why" {
   expect read_socks("") fails Unreadable { at: 0, need: :subject }
   expect read_socks("SOCKS VERY I") fails Unreadable { at: 0, need: :subject }

@@ -38,6 +38,7 @@ fn hear(remark: Remark) -> Impression? {
     :deed(deed) => Impression { theme: try deed_theme(deed), flattery: deed_flattery(deed) }
     :preference(deed, comparison) => hear_preference(deed, comparison)
     :thanks(deed, reason) => hear_thanks(deed, reason)
+    :generality(_, _) => none
   }
 }
 

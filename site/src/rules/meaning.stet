@@ -24,18 +24,20 @@ pub fn assertions(sentence: Sentence) -> List<Assertion> {
 
 // A sentence claims all of these at once.
 pub fn statements(sentence: Sentence) -> List<Statement> {
-  // Your own bare thanks to her claim nothing, and every other sentence claims something.
+  // Your own thanks to her, and generalities, give a fact nothing to contradict but their asides.
+  // Every other sentence does.
   spec thanks_her = sentence.remark is :thanks(deed, _)
     and deed.who == :me
     and deed.thing == :aunt
     and (deed.frequency is not (:not | :never) or deed.extent == :enough)
-  claim result.is_empty() == (thanks_her and sentence.asides.is_empty())
+  spec is_general = sentence.remark is :generality(_, _)
+  claim result.is_empty() == ((thanks_her or is_general) and sentence.asides.is_empty())
 
   assertions(sentence).flat_map(assertion => assertion.statements())
 }
 
 fn Assertion.statements(self) -> List<Statement> {
-  one_by_one(@remark).map(remark => statement(remark, @condition))
+  one_by_one(@remark).filter_map(remark => statement(remark, @condition))
 }
 
 // What's said of everyone is said of each living thing, apart from a rival that they're compared
@@ -45,8 +47,9 @@ fn one_by_one(remark: Remark) -> List<Remark> {
   living_things.filter(thing => remark.rival() != thing).map(thing => remark.said_of(thing))
 }
 
-fn statement(remark: Remark, condition: Deed?) -> Statement {
+fn statement(remark: Remark, condition: Deed?) -> Statement? {
   match remark {
+    :generality(_, _) => none
     :description(description) => provided(description_bound(description), condition)
     :deed(deed) | :thanks(deed, none) => provided(deed_bound(deed), condition)
     :thanks(deed, some(reason)) => {

@@ -78,6 +78,12 @@ test "an adjective makes its claim even inside thanks" {
   expect true_at("THANK YOU FOR THE WARM SOCKS", warmth) == [1, 2, 3]
 }
 
+test "a generality claims nothing about her socks, though an adjective on its subject does" {
+  expect true_at("I LOVE WARM SOCKS", each(liking, warmth)) == any_level
+  expect true_at("EVERYONE HATES SOCKS", liking) == any_level
+  expect true_at("THE WARM SOCKS LOVE VERY WARM SOCKS", warmth) == [1, 2, 3]
+}
+
 test "a comparison only says which comes first" {
   hat: List<(Topic, Level)> = [(:quality(:hat, :comfort), -1)]
   expect true_at("THEY ARE AS SOFT AS YOUR HAT", comfort, hat) == [-1, 0, 1, 2, 3]

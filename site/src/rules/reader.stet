@@ -1,5 +1,5 @@
 // Steps through a line of words, and reads its nouns and adjectives. grammar.stet does the rest.
-import ./sentence { Degree, Description }
+import ./sentence { Degree, Description, Qualifier }
 import ./words { Adjective, Particle, Thing, Word }
 
 // What the grammar needed at the place where it gave up.
@@ -7,6 +7,8 @@ pub table Need | text: Str {
   subject      | "someone or something, such as I or THE"
   object       | "someone or something"
   noun         | "the name of a thing"
+  sort         | "a noun that needs no THE, such as SOCKS or CAKE"
+  particular   | "THE or YOUR, since a generality takes no denial, ALWAYS or WHENEVER"
   her_thing    | "something of hers"
   gift         | "the name of the present"
   adjective    | "a describing word"
@@ -20,6 +22,7 @@ pub table Need | text: Str {
   much         | "MUCH"
   use_of_gift  | "a way that you use the present"
   full_stop    | "the end of the sentence"
+  general_stop | "no ALWAYS, comparison or WHENEVER, since this is a generality"
 }
 
 // `at` is the position of the first word that doesn't fit, or the line's size if it ended too soon.
@@ -95,17 +98,43 @@ fn Reader.noun_phrase(edit self, need: Need) -> Thing {
   (is_hers, is_such) = (@sees(:your), @sees(:such))
   if not (@eat(:the) or @eat(:your) or @eat(:such)) { fail @stuck(need) }
 
-  var adjectives = List<(Degree, Adjective)>()
-  while @sees(:quite) or @sees(:very) or @peek() is some(:adjective(_)) {
-    adjectives.push((@degree(), @adjective()))
-  }
-
+  qualifiers = @qualifiers()
   some(:noun(thing)) = @peek() else fail @stuck(:noun)
   if is_hers and not thing.is_dear() { fail @stuck(:her_thing) }
   if is_such and thing != @gift { fail @stuck(:gift) }
   @advance()
 
-  for (degree, adjective) in adjectives { @asides.push(Description { thing, degree, adjective }) }
+  @asides += qualifiers.map(one => Description {
+    thing,
+    degree: one.degree,
+    adjective: one.adjective,
+  })
+
+  thing
+}
+
+fn Reader.sees_qualifier(self) -> Bool {
+  @peek() is some(:particle(:quite | :very) | :adjective(_))
+}
+
+pub fn Reader.qualifiers(edit self) -> List<Qualifier> {
+  var found = List<Qualifier>()
+  while @sees_qualifier() {
+    found.push(Qualifier { degree: @degree(), adjective: @adjective() })
+  }
+
+  found
+}
+
+// Whether a phrase with no THE, YOUR or SUCH starts here, such as VERY WARM SOCKS.
+pub fn Reader.sees_sort(self) -> Bool {
+  @sees_qualifier() or (@peek() is some(:noun(thing)) and thing.names_a_sort())
+}
+
+pub fn Reader.sort(edit self) -> Thing {
+  some(:noun(thing)) = @peek() else fail @stuck(:sort)
+  if not thing.names_a_sort() { fail @stuck(:sort) }
+  @advance()
   thing
 }
 

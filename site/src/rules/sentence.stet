@@ -7,12 +7,14 @@ import ./words { Adjective, Thing, Verb }
 pub data Sentence { remark: Remark, condition: Deed?, asides: List<Description> }
 
 // Any sentence with THANK is read as `thanks`, though `is_thanks` holds for only some of them.
+// A `generality`, such as I LOVE WARM SOCKS, is about a sort of thing and not the thing itself.
 pub type Remark =
   | description(Description)
   | likeness(Description, Comparison)
   | deed(Deed)
   | preference(Deed, Comparison)
   | thanks(Deed, reason: Thing?)
+  | generality(Deed, List<Qualifier>)
 
 pub table Degree | level: Strength {
   plain          | 1
@@ -21,6 +23,9 @@ pub table Degree | level: Strength {
 }
 
 pub type Strength = Int where 1 <= it <= 3
+
+// An adjective that stands before a noun.
+pub data Qualifier { degree: Degree, adjective: Adjective }
 
 pub data Description {
   thing: Thing,
@@ -80,14 +85,14 @@ pub fn Remark.is_thanks(self) -> Bool {
 pub fn Remark.subject(self) -> Thing {
   match self {
     :description(description) | :likeness(description, _) => description.thing
-    :deed(deed) | :preference(deed, _) | :thanks(deed, _) => deed.who
+    :deed(deed) | :preference(deed, _) | :thanks(deed, _) | :generality(deed, _) => deed.who
   }
 }
 
 pub fn Remark.rival(self) -> Thing? {
   match self {
     :likeness(_, comparison) | :preference(_, comparison) => comparison.rival
-    :description(_) | :deed(_) | :thanks(_, _) => none
+    :description(_) | :deed(_) | :thanks(_, _) | :generality(_, _) => none
   }
 }
 
@@ -100,5 +105,6 @@ pub fn Remark.said_of(self, who: Thing) -> Remark {
     :deed(deed) => :deed(Deed { ..deed, who })
     :preference(deed, comparison) => :preference(Deed { ..deed, who }, comparison)
     :thanks(deed, reason) => :thanks(Deed { ..deed, who }, reason)
+    :generality(deed, qualifiers) => :generality(Deed { ..deed, who }, qualifiers)
   }
 }

@@ -2,7 +2,7 @@
 import ./impressions { Impression }
 import ./meaning { Assertion, assertions }
 import ./reader { Unreadable }
-import ./sentence { Comparison, Deed, Description, Remark, Sentence }
+import ./sentence { Comparison, Deed, Description, Qualifier, Remark, Sentence }
 import ./words { Adjective, Quality, Thing, Word }
 
 const claims_nothing = "nothing, since thanks are neither true nor false"
@@ -23,6 +23,7 @@ fn restate(remark: Remark) -> Text {
     :description(description) => describe(description)
     :deed(deed) | :thanks(deed, none) => recount(deed)
     :thanks(deed, some(reason)) => "{recount(deed)} for {reason.label}"
+    :generality(deed, qualifiers) => recount_of(deed, in_general(deed.thing, qualifiers))
     :likeness(description, comparison) => {
       relation = relation_words(comparison, description.is_negated)
       "{with_be(description.thing)} {relation} {gloss(description.adjective)} than {comparison.rival.label}"
@@ -71,7 +72,19 @@ fn gloss(adjective: Adjective) -> Text {
   }
 }
 
-fn recount(deed: Deed) -> Text {
+fn in_general(thing: Thing, qualifiers: [Qualifier]) -> Text {
+  var text = ""
+  for qualifier in qualifiers {
+    if qualifier.degree != :plain { text.add("{qualifier.degree.name} ") }
+    text.add("{gloss(qualifier.adjective)} ")
+  }
+
+  "{text}{thing.name} in general"
+}
+
+fn recount(deed: Deed) -> Text { recount_of(deed, deed.thing.label) }
+
+fn recount_of(deed: Deed, object: Str) -> Text {
   is_nobody = deed.who == :everyone and deed.is_negated()
   who = if is_nobody { "nobody" } else { deed.who.label }
   verb = verb_phrase(if is_nobody { Deed { ..deed, frequency: :unstated } } else { deed })
@@ -83,7 +96,7 @@ fn recount(deed: Deed) -> Text {
     :enough => " fully, or perhaps at all"
   }
 
-  "{who} {verb} {like}{deed.thing.label}{extent}"
+  "{who} {verb} {like}{object}{extent}"
 }
 
 fn verb_phrase(deed: Deed) -> Text {

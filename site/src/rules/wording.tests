@@ -35,6 +35,14 @@ test "a sentence with THANK that isn't thanks claims what it says" {
   expect strictly("I WILL ALWAYS THANK YOU") == claims_nothing
 }
 
+test "a generality is shown to be one" {
+  expect strictly("I LOVE VERY LOVELY SOCKS") == "you love very lovely socks in general"
+  expect strictly("I OFTEN LIKED QUITE POWERFUL FRAGRANT PERFUME")
+    == "you have often liked quite strong fragrant perfume in general"
+  expect strictly("THE KIND DOG HATES SINGING VERY MUCH")
+    == "the dog hates singing in general very much; and the dog is kind"
+}
+
 test "the fond reading grows with the flattery" {
   expect fondly("I HAVE NEVER SEEN SUCH SOCKS") == ["the socks are wonderfully lovely"]
   expect fondly("THANK YOU FOR THE WARM SOCKS") == ["you are grateful", "the socks are rather warm"]
