@@ -171,6 +171,19 @@ test "the blunt truth hurts, and each thing that she hears is itemized" {
   ]
 }
 
+test "her reading says why a generality earned so little" {
+  tab = open_tab("/")
+  tab.click(css("#open-cake"))
+  write(tab, ["THE DOG LOVES FRESH CAKE"])
+  expect tab.texts(css("#line-0 .gloss")) == ["This claims: the dog loves fresh cake in general."]
+  post(tab, [])
+  expect tab.texts(css(".remark")) == [
+    "It claims the dog loves fresh cake in general",
+    "She hears the cake is a success (+1)",
+    "But you only said so in general, which is worth one point at most either way, and is never tripled",
+  ]
+}
+
 test "a reading that's walked out on doesn't leak into the next" {
   tab = open_tab("/")
   write(tab, ["THEY ARE LOVELY", "THANK YOU"])

@@ -4,8 +4,8 @@ import ../rules/grammar { parse }
 import ../rules/impressions { impressions }
 import ../rules/meaning { statements }
 import ../rules/present { Present }
+import ../rules/review { Award, Review }
 import ../rules/sentence { Remark, Sentence }
-import ../rules/verdict { judge }
 import ../rules/wording { strict_reading }
 import ../rules/words { Verb, Word, spell, write_out }
 import ./helpers { all_sentences, bears_out, general_object, narrowed, nothing_known }
@@ -68,28 +68,29 @@ fn is_false(sentence: Sentence, known: Fact) -> Bool {
     or (not could_all_be_true(claimed, known) and could_all_be_true(claimed, nothing_known))
 }
 
-// Whether a sentence meets a hope by saying something that the facts leave open. In THE WARM SOCKS
-// LOVE YOU, it's the warmth that meets the hope, and so it's the warmth that has to be borne out.
-fn is_bluff(sentence: Sentence, present: Present, known: Fact) -> Bool {
-  hopes_met =
-    impressions(sentence).filter(heard => heard.flattery > 0 and present.hopes_for(heard.theme))
+// Whether a compliment is tripled for saying something that the facts leave open. In THE WARM SOCKS
+// LOVE YOU, it's the warmth that's tripled, and so it's the warmth that has to be borne out.
+fn is_bluff(sentence: Sentence, awards: [Award], known: Fact) -> Bool {
+  tripled = awards.filter(award => award.is_tripled and award.impression.flattery > 0)
   var parts = sentence.asides.map(aside => Sentence {
     remark: :description(aside),
     condition: none,
     asides: [],
   })
 
-  parts.push(Sentence { ..sentence, asides: [] })
+  // No fact bears out a generality.
+  if sentence.remark is not :generality(_, _) { parts.push(Sentence { ..sentence, asides: [] }) }
   parts.retain(part => statements(part).all(statement => bears_out(known, statement)))
-  not hopes_met.all(heard => parts.any(part => impressions(part).has(heard)))
+  not tripled.all(award => parts.any(part => impressions(part).has(award.impression)))
 }
 
 fn loopholes(sentences: [List<Word>], present: Present) -> List<Text> {
   known = all_facts_as_one(present)
   var found = List<Text>()
   for words in sentences {
-    :accepted(sentence) = judge(words, present.gift, present.facts) else continue
-    if is_false(sentence, known) or is_bluff(sentence, present, known) {
+    line = Review.of([words], present).lines[0]
+    :accepted(sentence) = line.verdict else continue
+    if is_false(sentence, known) or is_bluff(sentence, line.awards, known) {
       found.push(write_out(words))
     }
   }
@@ -97,7 +98,7 @@ fn loopholes(sentences: [List<Word>], present: Present) -> List<Text> {
   found
 }
 
-test "no sentence slips between two facts, and whatever meets a hope is borne out by them" {
+test "no sentence slips between two facts, and every tripled compliment is borne out by them" {
   set_time_limit(300s)
   present = presents[each(0..presents.size)]
   sentences = all_sentences(present.tray, present.gift)
@@ -211,5 +212,26 @@ test "just the generalities are shown as such, and none has a word that it mustn
     } else {
       expect not reading.contains("in general")
     }
+  }
+}
+
+// The adjectives of a subject score as usual, so the sentences that have any are left out.
+test "a generality is never a lie, and earns a point where the same feeling for hers would score" {
+  set_time_limit(300s)
+  present = presents[each(0..presents.size)]
+  unchecked = Present { ..present, facts: [] }
+  for words in all_sentences(present.tray, present.gift) {
+    object = general_object(words) else continue
+    if words.count(word => word is :adjective(_)) > object.count(word => word is :adjective(_)) {
+      continue
+    }
+
+    after_verb = 1 + (words.find_where(word => word is :verb(_, _)) else panic("there's no verb"))
+    about_hers = words[..after_verb] + spell("YOUR") + words[after_verb + object.size - 1..]
+    full = Review.of([about_hers], unchecked).lines[0].awards
+    line = Review.of([words], present).lines[0]
+    expect line.verdict is :accepted(_)
+    expect line.awards.map(award => (award.impression.theme, award.points))
+      == full.map(award => (award.impression.theme, if award.points > 0 { 1 } else { -1 }))
   }
 }

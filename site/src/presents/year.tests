@@ -152,6 +152,26 @@ test "a noun after the adjective changes nothing, if it's the subject's own" {
   expect is_returned(socks.parcel, each("YOU ARE KIND SOCKS", "THEY ARE SOCKS", "SOCKS ARE WARM"))
 }
 
+test "a generality is worth one point at most, and its adjectives nothing" {
+  expect claimed(socks.parcel, "I LOVE VERY LOVELY SOCKS")
+    == "you love very lovely socks in general"
+  expect points(socks.parcel, ["I LOVE VERY LOVELY SOCKS"]) == [1]
+  expect points(socks.parcel, ["I HATE SOCKS"]) == [-1]
+  expect is_returned(socks.parcel, "I NEVER HATE SOCKS")
+  expect points(cake.parcel, ["THE DOG LOVES CAKE"]) == [1]
+  expect points(cake.parcel, ["THE DOG LOVES YOUR CAKE"]) == [6]
+}
+
+test "an adjective on a generality's subject is judged and scored as usual" {
+  expect fact_against(socks.parcel, "THE LOVELY SOCKS LOVE SOCKS") == 1
+  expect points(socks.parcel, ["THE QUITE WARM SOCKS LOVE LOVELY SOCKS"]) == [6]
+}
+
+test "a generality is the same compliment as the feeling for hers" {
+  expect points(perfume.parcel, ["I LIKE PERFUME", "NOBODY LIKES IT MORE THAN I"]) == [1, 8]
+  expect points(perfume.parcel, ["NOBODY LIKES IT MORE THAN I", "I LIKE PERFUME"]) == [9, 0]
+}
+
 test "each present's tempting lies are caught by the fact that a reader would point to" {
   lies: List<List<(Text, Int)>> = [
     [

@@ -15,7 +15,8 @@ pub type Theme =
 // From a grave insult to the highest praise.
 pub type Flattery = Int where -3 <= it <= 3
 
-pub data Impression { theme: Theme, flattery: Flattery }
+// `is_general` says that she got it from a generality, and so is only half fooled.
+pub data Impression { theme: Theme, flattery: Flattery, is_general: Bool = false }
 
 // This is empty if she can't see the point of the sentence.
 pub fn impressions(sentence: Sentence) -> List<Impression> {
@@ -38,7 +39,11 @@ fn hear(remark: Remark) -> Impression? {
     :deed(deed) => Impression { theme: try deed_theme(deed), flattery: deed_flattery(deed) }
     :preference(deed, comparison) => hear_preference(deed, comparison)
     :thanks(deed, reason) => hear_thanks(deed, reason)
-    :generality(_, _) => none
+    :generality(deed, _) => Impression {
+      theme: try deed_theme(deed),
+      flattery: deed_flattery(deed),
+      is_general: true,
+    }
   }
 }
 

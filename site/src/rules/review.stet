@@ -7,7 +7,7 @@ import ./words { Word }
 const hope_multiplier = 3
 
 // `is_repeat` says that she'd already been pleased about this theme, so only the increase counted.
-pub data Award { impression: Impression, points: Int, is_hoped_for: Bool, is_repeat: Bool }
+pub data Award { impression: Impression, points: Int, is_tripled: Bool, is_repeat: Bool }
 
 pub data Line { words: List<Word>, verdict: Verdict, awards: List<Award> }
 
@@ -63,16 +63,24 @@ pub fn Review.hear(edit self, words: [Word], present: Present) {
   @lines.push(Line { words, verdict, awards })
 }
 
-// Every insult counts, but only the best compliment on each theme does.
+// Every insult counts, but only the best compliment on each theme does. A generality is worth one
+// point at most, either way.
 fn award(edit best_by_theme: Map<Theme, Int>, impression: Impression, is_hoped_for: Bool) -> Award {
-  worth: Int = impression.flattery * (if is_hoped_for { hope_multiplier } else { 1 })
+  is_tripled = is_hoped_for and not impression.is_general
+  flattery: Int = if impression.is_general {
+    impression.flattery.clamp(-1, 1)
+  } else {
+    impression.flattery
+  }
+
+  worth = flattery * (if is_tripled { hope_multiplier } else { 1 })
   if worth <= 0 {
-    return Award { impression, points: worth, is_hoped_for, is_repeat: false }
+    return Award { impression, points: worth, is_tripled, is_repeat: false }
   }
 
   best = best_by_theme.get(impression.theme) else 0
   best_by_theme[impression.theme] = max(best, worth)
-  Award { impression, points: max(worth - best, 0), is_hoped_for, is_repeat: best > 0 }
+  Award { impression, points: max(worth - best, 0), is_tripled, is_repeat: best > 0 }
 }
 
 pub fn Review.score(self) -> Int { @lines.sum(line => line.points()) }

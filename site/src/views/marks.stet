@@ -31,7 +31,7 @@ pub view MarkedLine(line: Line, known: [Fact], ...article) {
 view Heard(award: Award) {
   live reason = if award.is_repeat {
     ", said before"
-  } else if award.is_hoped_for {
+  } else if award.is_tripled {
     ", tripled"
   } else {
     ""
@@ -42,6 +42,12 @@ view Heard(award: Award) {
     "{fond_reading(award.impression)} "
     <small>"({signed(award.points)}{@reason})"</small>
   </p>
+  if award.impression.is_general {
+    <p class="remark">
+      <span>"But "</span>
+      "you only said so in general, which is worth one point at most either way, and is never tripled"
+    </p>
+  }
 }
 
 pub fn signed(points: Int) -> Text {
