@@ -184,6 +184,31 @@ test "her reading says why a generality earned so little" {
   ]
 }
 
+test "the note and her reading show both halves of a joined line" {
+  tab = open_tab("/")
+  write(tab, ["THE SOCKS ARE KIND AND THANK YOU"])
+  expect tab.texts(css("#line-0 .gloss")) == [
+    "This claims: first, the socks are kind; and second, nothing, since thanks are neither true nor false.",
+  ]
+  post(tab, [])
+  expect tab.texts(css(".remark")) == [
+    "It claims the socks are kind",
+    "She hears nothing that she cares about",
+    "It claims nothing, since thanks are neither true nor false",
+    "She hears you are polite (+1)",
+  ]
+}
+
+test "a joined line with a lie in it is shown whole, and is marked on the fridge" {
+  tab = open_tab("/")
+  post(tab, ["THEY ARE WARM AND I LOVE THE SOCKS"])
+  expect tab.texts(css(".remark"))
+    == ["It claims the socks are warm", "It claims you love the socks"]
+  expect tab.texts(css("blockquote")) == ["Fact 3: You hate them, and you haven’t worn them."]
+  tab.click("Back to the fridge")
+  expect tab.texts(css("#line-0 strong")) == ["That contradicts fact 3."]
+}
+
 test "a reading that's walked out on doesn't leak into the next" {
   tab = open_tab("/")
   write(tab, ["THEY ARE LOVELY", "THANK YOU"])

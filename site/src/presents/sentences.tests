@@ -89,7 +89,8 @@ fn loopholes(sentences: [List<Word>], present: Present) -> List<Text> {
   var found = List<Text>()
   for words in sentences {
     line = Review.of([words], present).lines[0]
-    :accepted(sentence) = line.verdict else continue
+    :accepted(halves) = line.verdict else continue
+    [sentence] = halves else panic("{write_out(words)} isn't one sentence")
     if is_false(sentence, known) or is_bluff(sentence, line.awards, known) {
       found.push(write_out(words))
     }

@@ -6,7 +6,7 @@ import ../rules/words { spell }
 
 // What a truthful sentence is shown to claim.
 fn claimed(present: Present, text: Str) -> Text {
-  :accepted(sentence) =
+  :accepted([sentence]) =
     judge(spell(text), present.gift, present.facts) else panic("{text} isn't accepted")
   strict_reading(sentence)
 }
@@ -170,6 +170,17 @@ test "an adjective on a generality's subject is judged and scored as usual" {
 test "a generality is the same compliment as the feeling for hers" {
   expect points(perfume.parcel, ["I LIKE PERFUME", "NOBODY LIKES IT MORE THAN I"]) == [1, 8]
   expect points(perfume.parcel, ["NOBODY LIKES IT MORE THAN I", "I LIKE PERFUME"]) == [9, 0]
+}
+
+test "two sentences on a line score as they would on two" {
+  expect points(socks.parcel, ["THEY ARE QUITE WARM AND YOU ARE VERY KIND"]) == [9]
+  expect points(socks.parcel, ["YOU ARE KIND AND YOU ARE VERY WARM"]) == [3]
+}
+
+test "a joined line names the first fact that either half contradicts, unless one is unreadable" {
+  expect fact_against(socks.parcel, "THEY ARE WARM AND I LOVE THE SOCKS") == 3
+  expect fact_against(socks.parcel, "I LOVE THE SOCKS AND THEY ARE LOVELY") == 1
+  expect is_returned(socks.parcel, "I LOVE THE SOCKS AND YOU")
 }
 
 test "each present's tempting lies are caught by the fact that a reader would point to" {

@@ -1,5 +1,6 @@
 // The grammar, in which square brackets mark what's optional.
 //
+//   line      = sentence [AND sentence], but never with both AND and WHENEVER
 //   sentence  = subject predicate [WHENEVER I verb object]  |  THANK object [extent] [FOR object]
 //   predicate = be [NOT] [degree] adjective [AND [NOT] [degree] adjective]…
 //             | be [NOT] (MORE adjective THAN | AS adjective AS) rival
@@ -21,9 +22,49 @@
 //   MOTHS LOVE THEM                      THE MOTHS LOVE THEM
 //   THEY ARE WARM SOCKS                  THEY ARE WARM
 import ./facts { Tense }
-import ./reader { Person, Reader, Subject, Unreadable }
+import ./reader { Need, Person, Reader, Subject, Unreadable }
 import ./sentence { Comparison, Deed, Description, Extent, Frequency, Qualifier, Remark, Sentence }
 import ./words { Form, Particle, Thing, Verb, Word }
+
+// Reads a line as one sentence, or as two that AND joins.
+pub fn parse_line(words: [Word], gift: Thing) -> List<Sentence> fails Unreadable {
+  (some(and_at), some(whenever_at)) = (
+    words.find(:particle(:and)),
+    words.find(:particle(:whenever)),
+  ) else return parse_sentences(words, gift)
+
+  // She gives this reason whatever else is wrong, but still stops at the first word that can't fit.
+  clash = max(and_at, whenever_at)
+  _ = parse_sentences(words[..clash], gift) catch problem {
+    fail Unreadable { at: problem.at, need: :scope }
+  }
+
+  fail Unreadable { at: clash, need: :scope }
+}
+
+fn parse_sentences(words: [Word], gift: Thing) -> List<Sentence> {
+  only = parse(words, gift) catch problem { return parse_halves(words, gift, problem) }
+  [only]
+}
+
+// Each half is read just as it would be alone. `problem` is why the words aren't one sentence.
+fn parse_halves(words: [Word], gift: Thing, problem: Unreadable) -> List<Sentence> {
+  // One sentence gives out at the AND, or just after it if that could have gone on with a list.
+  could_be_list = words.get(problem.at - 1) == Word.particle(:and)
+  joint = if could_be_list { problem.at - 1 } else { problem.at }
+  if words.get(joint) != Word.particle(:and) { fail problem }
+
+  first = parse(words[..joint], gift)
+  second = parse(words[joint + 1..], gift) catch later {
+    opening: Need = if could_be_list { :continuation } else { :sentence }
+    fail Unreadable {
+      at: joint + 1 + later.at,
+      need: if later.at == 0 { opening } else { later.need },
+    }
+  }
+
+  [first, second]
+}
 
 pub fn parse(words: [Word], gift: Thing) -> Sentence fails Unreadable {
   var reader = Reader(words, gift)
@@ -52,7 +93,7 @@ pub fn parse(words: [Word], gift: Thing) -> Sentence fails Unreadable {
 
 // Whether the grammar has no objection to any of these words, though it may want more of them.
 pub fn fits_so_far(words: [Word], gift: Thing) -> Bool {
-  _ = parse(words, gift) catch problem { return problem.at == words.size }
+  _ = parse_line(words, gift) catch problem { return problem.at == words.size }
   true
 }
 

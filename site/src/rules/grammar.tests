@@ -204,6 +204,44 @@ test "a sentence is returned if one of its words would have to be ignored or gue
   expect read_socks("I HAVE SEEN SUCH MOTHS") fails Unreadable { at: 4, need: :gift }
 }
 
+fn read_line(text: Str) -> List<Sentence> { parse_line(spell(text), :socks) }
+
+test "AND joins two sentences, and either may have a list of its own" {
+  expect read_line("THEY ARE WARM AND SOFT") == [read_socks("THEY ARE WARM AND SOFT")]
+  expect read_line("THEY ARE WARM AND SOFT AND YOU ARE KIND AND NOT DULL")
+    == [read_socks("THEY ARE WARM AND SOFT"), read_socks("YOU ARE KIND AND NOT DULL")]
+}
+
+test "the grammar says where it gave up on a joined line, and why" {
+  expect read_line("I LOVE AND THANK YOU") fails Unreadable { at: 2, need: :object }
+  expect read_line("AND THANK YOU") fails Unreadable { at: 0, need: :subject }
+  expect read_line("THANK YOU AND") fails Unreadable { at: 3, need: :sentence }
+  expect read_line("THEY ARE WARM AND") fails Unreadable { at: 4, need: :continuation }
+  expect read_line("THEY ARE WARM AND VERY") fails Unreadable { at: 5, need: :adjective }
+  expect read_line("NOBODY IS KIND AND LOVELY") fails Unreadable { at: 4, need: :sentence }
+  expect read_line("I LOVE THE SOCKS AND YOU") fails Unreadable { at: 6, need: :verb }
+  expect read_line("THANK YOU AND THANK YOU AND THANK YOU") fails Unreadable {
+    at: 5,
+    need: :full_stop,
+  }
+}
+
+test "a line with both AND and WHENEVER is returned for that, whatever else is wrong" {
+  lines: List<(Str, Int)> = [
+    ("THANK YOU AND I LOVE YOU WHENEVER I WEAR THEM", 6),
+    ("I LOVE YOU WHENEVER I WEAR THEM AND THANK YOU", 7),
+    ("THANK YOU AND WHENEVER I WEAR THEM I LOVE YOU", 3),
+    ("THEY ARE WARM AND SOFT WHENEVER I WEAR THEM", 5),
+    ("WHENEVER I WEAR THEM THEY ARE WARM AND SOFT", 7),
+    ("I I AND WHENEVER", 1),
+  ]
+
+  for (text, misfit) in lines {
+    expect read_line(text) fails Unreadable { need: :scope, .. }
+    _ = read_line(text) catch problem { expect problem.at == misfit }
+  }
+}
+
 expect fits_so_far(spell("I HAVE NEVER"), :socks)
 expect fits_so_far(spell("THANK YOU"), :socks)
 expect not fits_so_far(spell("I HAVE SOCKS"), :socks)
@@ -212,7 +250,7 @@ test "any words at all are either read, or refused at the first that doesn't fit
   words: List<Word>,
   gift: Thing,
 ) {
-  _ = parse(words, gift) catch problem {
+  _ = parse_line(words, gift) catch problem {
     expect problem.at <= words.size
     expect fits_so_far(words[..problem.at], gift)
   }

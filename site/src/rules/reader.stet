@@ -23,6 +23,9 @@ pub table Need | text: Str {
   use_of_gift  | "a way that you use the present"
   full_stop    | "the end of the sentence"
   general_stop | "no ALWAYS, comparison or WHENEVER, since this is a generality"
+  sentence     | "another sentence"
+  continuation | "a describing word or another sentence"
+  scope        | "AND or WHENEVER, but not both"
 }
 
 // `at` is the position of the first word that doesn't fit, or the line's size if it ended too soon.

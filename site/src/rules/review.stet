@@ -7,7 +7,14 @@ import ./words { Word }
 const hope_multiplier = 3
 
 // `is_repeat` says that she'd already been pleased about this theme, so only the increase counted.
-pub data Award { impression: Impression, points: Int, is_tripled: Bool, is_repeat: Bool }
+// `half` is 0 for a line's first sentence, and 1 for one that AND joins to it.
+pub data Award {
+  half: Size,
+  impression: Impression,
+  points: Int,
+  is_tripled: Bool,
+  is_repeat: Bool,
+}
 
 pub data Line { words: List<Word>, verdict: Verdict, awards: List<Award> }
 
@@ -54,9 +61,12 @@ pub fn Review.hear(edit self, words: [Word], present: Present) {
 
   verdict = judge(words, present.gift, present.facts)
   var awards = List<Award>()
-  if verdict is :accepted(sentence) {
-    for impression in impressions(sentence) {
-      awards.push(award(edit @best_by_theme, impression, present.hopes_for(impression.theme)))
+  if verdict is :accepted(sentences) {
+    for half, sentence in sentences {
+      for impression in impressions(sentence) {
+        is_hoped_for = present.hopes_for(impression.theme)
+        awards.push(award(edit @best_by_theme, half, impression, is_hoped_for))
+      }
     }
   }
 
@@ -65,7 +75,12 @@ pub fn Review.hear(edit self, words: [Word], present: Present) {
 
 // Every insult counts, but only the best compliment on each theme does. A generality is worth one
 // point at most, either way.
-fn award(edit best_by_theme: Map<Theme, Int>, impression: Impression, is_hoped_for: Bool) -> Award {
+fn award(
+  edit best_by_theme: Map<Theme, Int>,
+  half: Size,
+  impression: Impression,
+  is_hoped_for: Bool,
+) -> Award {
   is_tripled = is_hoped_for and not impression.is_general
   flattery: Int = if impression.is_general {
     impression.flattery.clamp(-1, 1)
@@ -75,12 +90,12 @@ fn award(edit best_by_theme: Map<Theme, Int>, impression: Impression, is_hoped_f
 
   worth = flattery * (if is_tripled { hope_multiplier } else { 1 })
   if worth <= 0 {
-    return Award { impression, points: worth, is_tripled, is_repeat: false }
+    return Award { half, impression, points: worth, is_tripled, is_repeat: false }
   }
 
   best = best_by_theme.get(impression.theme) else 0
   best_by_theme[impression.theme] = max(best, worth)
-  Award { impression, points: max(worth - best, 0), is_tripled, is_repeat: best > 0 }
+  Award { half, impression, points: max(worth - best, 0), is_tripled, is_repeat: best > 0 }
 }
 
 pub fn Review.score(self) -> Int { @lines.sum(line => line.points()) }

@@ -13,6 +13,12 @@ pub fn strict_reading(sentence: Sentence) -> Text {
   if parts.is_empty() { claims_nothing } else { parts.join("; and ") }
 }
 
+// The same for a whole line, which may have two sentences.
+pub fn strict_reading_of_line(sentences: [Sentence]) -> Text {
+  [first, second] = sentences else return strict_reading(sentences[0])
+  "first, {strict_reading(first)}; and second, {strict_reading(second)}"
+}
+
 fn spell_out(assertion: Assertion) -> Text {
   deed = assertion.condition else return restate(assertion.remark)
   "either {recount(Deed { ..deed, frequency: :never })}, or {restate(assertion.remark)}"
@@ -150,6 +156,10 @@ table praise(quality: Quality) -> Str {
 
 // Why a line can't be read, such as "After VERY, she expects a describing word."
 pub fn trouble(problem: Unreadable, words: [Word]) -> Text {
+  if problem.need == :scope {
+    return "She can’t tell how much WHENEVER covers. A line can have {problem.need.text}."
+  }
+
   place = if problem.at == 0 { "To begin with" } else { "After {words[problem.at - 1].text()}" }
   "{place}, she expects {problem.need.text}."
 }

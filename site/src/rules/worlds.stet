@@ -41,8 +41,10 @@ pub proof fn a_lie_is_false_if_its_fact_is_true(
   listed: [Fact],
   world: fn(Topic) -> Level,
 ) {
-  claim if judge(words, gift, listed) is :lie(sentence, at) and fact_holds(listed[at], world) {
-    any statement in statements(sentence) { not statement_holds(statement, world) }
+  claim if judge(words, gift, listed) is :lie(sentences, at) and fact_holds(listed[at], world) {
+    any sentence in sentences {
+      any statement in statements(sentence) { not statement_holds(statement, world) }
+    }
   }
 }
 

@@ -11,17 +11,22 @@ pub view MarkedLine(line: Line, known: [Fact], ...article) {
         <strong class="stamp returned">"Returned"</strong>
         <p class="remark">"{trouble(problem, line.words)} There’s no penalty."</p>
       }
-      :lie(sentence, at) => {
+      :lie(sentences, at) => {
         <strong class="stamp lie">"Lie"</strong>
-        <p class="remark"><span>"It claims "</span>{strict_reading(sentence)}</p>
+        for half, sentence in sentences key half {
+          <p class="remark"><span>"It claims "</span>{strict_reading(sentence)}</p>
+        }
         <blockquote><b>"Fact {at + 1}: "</b>{known[at].text}</blockquote>
       }
-      :accepted(sentence) => {
+      :accepted(sentences) => {
         <strong class="stamp" class.loss={line.points() < 0}>{signed(line.points())}</strong>
-        <p class="remark"><span>"It claims "</span>{strict_reading(sentence)}</p>
-        for at, award in line.awards key at { <Heard award={award}/> }
-        if line.awards.is_empty() {
-          <p class="remark"><span>"She hears "</span>"nothing that she cares about"</p>
+        for half, sentence in sentences key half {
+          awards = line.awards.filter(award => award.half == half)
+          <p class="remark"><span>"It claims "</span>{strict_reading(sentence)}</p>
+          for at, award in awards key at { <Heard award={award}/> }
+          if awards.is_empty() {
+            <p class="remark"><span>"She hears "</span>"nothing that she cares about"</p>
+          }
         }
       }
     }

@@ -2,8 +2,8 @@ import icons { Icon }
 import ../game
 import ../hand { Landing }
 import ../rules/board { LineIndex, line_count }
-import ../rules/grammar { parse }
-import ../rules/wording { strict_reading, trouble }
+import ../rules/grammar { parse_line }
+import ../rules/wording { strict_reading_of_line, trouble }
 import ../rules/words { Thing, Word }
 import ./magnet { Magnet }
 
@@ -98,6 +98,6 @@ data Gloss { text: Text, is_readable: Bool = false }
 // This says what a line claims, but leaves it to the player to decide whether that's true.
 fn gloss_of(line: [Word], gift: Thing) -> Gloss {
   if line.is_empty() { return Gloss { text: "" } }
-  sentence = parse(line, gift) catch problem { return Gloss { text: trouble(problem, line) } }
-  Gloss { text: "This claims: {strict_reading(sentence)}.", is_readable: true }
+  sentences = parse_line(line, gift) catch problem { return Gloss { text: trouble(problem, line) } }
+  Gloss { text: "This claims: {strict_reading_of_line(sentences)}.", is_readable: true }
 }
