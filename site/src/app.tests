@@ -106,6 +106,29 @@ test "scores that were saved on an earlier visit go on the shelf" {
   expect tab.count(css("nav .earned")) == 3
 }
 
+test "a draft and a score from before the tray had its AND reopen as they were" {
+  tab = open_tab("/")
+  tab.store(:local, "present", `"cake"`)
+  tab.store(:local, "drafts", `{"layouts":{"cake":[[9,2,25,22,4],[],[],[]]}}`)
+  tab.store(:local, "records", `{"best_scores":{"cake":22}}`)
+  tab.reload()
+  expect line(tab, 0) == "THANK YOU FOR THE CAKE"
+  expect tab.count(css("#open-cake .earned")) == 3
+  expect not tab.is_disabled(css("#tray .magnet", text: "AND"))
+}
+
+test "AND is underlined after a sentence, and WHENEVER isn't once there's an AND" {
+  tab = open_tab("/")
+  tab.click(css("#open-bagpipes"))
+  tap_out(tab, "THANK YOU")
+  expect tab.texts(css(".fits")) == ["VERY", "AND"]
+  tap_out(tab, "AND")
+  expect tab.texts(css(".fits")) == ["I", "I", "THEY", "THE", "THE", "YOUR"]
+  expect tab.texts(css("#line-0 .gloss")) == ["After AND, she expects another sentence."]
+  tap_out(tab, "I LOVE THEM")
+  expect tab.texts(css(".fits")) == ["OFTEN", "VERY", "AS", "AS"]
+}
+
 test "a lie is marked on the fridge once she has caught it, and until it's mended" {
   tab = open_tab("/")
   write(tab, ["THEY ARE VERY WARM"])

@@ -209,6 +209,47 @@ test "a joined line with a lie in it is shown whole, and is marked on the fridge
   expect tab.texts(css("#line-0 strong")) == ["That contradicts fact 3."]
 }
 
+test "she says why she returns a line with both AND and WHENEVER" {
+  tab = open_tab("/")
+  tab.click(css("#open-bagpipes"))
+  write(tab, ["THANK YOU AND I LOVE THEM WHENEVER I PLAY THEM"])
+  reason = "She can’t tell how much WHENEVER covers. A line can have AND or WHENEVER, but not both."
+  expect tab.texts(css("#line-0 .gloss")) == [reason]
+  post(tab, [])
+  expect tab.texts(css(".stamp")) == ["Returned"]
+  expect tab.texts(css(".remark")) == ["{reason} There’s no penalty."]
+}
+
+test "a long joined line scores for both halves, and can be read in full on a phone" {
+  set_time_limit(120s)
+  tab = open_tab("/")
+  tab.resize(390, 800)
+  tab.click(css("#open-poems"))
+  write(tab, [
+    "I CANNOT PRAISE YOUR POEMS ENOUGH",
+    "I HAVE NOT STOPPED_READING THEM AND I NEVER TIRED_OF THEM",
+    "YOU ARE VERY KIND",
+  ])
+  for part in ["html", "#line-1 .magnets", "#line-1 .gloss"] {
+    expect not tab.overflows_horizontally(css(part))
+  }
+
+  tab.click("Post the note")
+  prose = "I have not stopped reading them and I never tired of them"
+  expect becomes_true(20s, () => tab.texts(css(".speech")) == ["“{prose}…”"])
+  expect not tab.overflows_horizontally(css(".stage"))
+  expect becomes_true(10s, () => tab.count(css(".stamp")) == 2)
+  wait(1s)
+  expect is_in_sight(tab, css(".sentence", text: "{prose}."))
+  expect is_in_sight(tab, css("#marked-1 > :last-child"))
+  expect not tab.overflows_horizontally(css(".letter"))
+
+  tab.click("Skip to the end")
+  expect tab.texts(css(".stamp")) == ["+9", "+15", "+3"]
+  expect tab.texts(css(".tally")) == ["27 points. And not one lie."]
+  expect tab.count(css(".ending .earned")) == 3
+}
+
 test "a reading that's walked out on doesn't leak into the next" {
   tab = open_tab("/")
   write(tab, ["THEY ARE LOVELY", "THANK YOU"])

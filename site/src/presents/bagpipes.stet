@@ -44,7 +44,7 @@ pub const parcel = Present {
     },
   ],
   tray: spell("I I YOU THEY THEM THEM BAGPIPES SINGING VICAR ARE THANK LOVE PLAY TALKS_ABOUT")
-    + spell("TUNEFUL NEVER OFTEN QUITE VERY MUCH THE THE YOUR AS AS WHENEVER"),
+    + spell("TUNEFUL NEVER OFTEN QUITE VERY MUCH THE THE YOUR AS AS WHENEVER AND"),
   answer: [
     spell("I LOVE THE BAGPIPES VERY MUCH WHENEVER I PLAY THEM"),
     spell("THEY ARE AS TUNEFUL AS YOUR SINGING"),

@@ -48,7 +48,7 @@ pub const parcel = Present {
     },
   ],
   tray: spell("I I YOU IT CAKE CAKE DOG IS HAVE THANK LOVE LOVES TASTED FINISHED")
-    + spell("DELICIOUS FRESH STALE NOT NEVER QUITE VERY MUCH THE YOUR SUCH FOR"),
+    + spell("DELICIOUS FRESH STALE NOT NEVER QUITE VERY MUCH THE YOUR SUCH FOR AND"),
   answer: [
     spell("I HAVE NEVER TASTED SUCH CAKE"),
     spell("IT IS NOT STALE"),

@@ -51,7 +51,7 @@ pub const parcel = Present {
     },
   ],
   tray: spell("I I YOU IT IT CARDIGAN CLOWN HAT IS WILL THANK LIKE WEAR KEEP")
-    + spell("ELEGANT NOT NEVER ALWAYS QUITE VERY THE THE YOUR AS AS MORE THAN"),
+    + spell("ELEGANT NOT NEVER ALWAYS QUITE VERY THE THE YOUR AS AS MORE THAN AND"),
   answer: [
     spell("THE CARDIGAN IS AS ELEGANT AS YOUR HAT"),
     spell("I LIKE IT MORE THAN THE CLOWN"),

@@ -43,7 +43,7 @@ pub const parcel = Present {
     },
   ],
   tray: spell("I I I YOU YOU IT IT CLOWN IS WILL THANK LOVE KEEP FORGET THINK_OF")
-    + spell("LOVELY HIDEOUS STRIKING NEVER OFTEN ALWAYS QUITE VERY THE FOR"),
+    + spell("LOVELY HIDEOUS STRIKING NEVER OFTEN ALWAYS QUITE VERY THE FOR AND"),
   answer: [
     spell("THANK YOU FOR THE VERY STRIKING CLOWN"),
     spell("I OFTEN THINK_OF IT"),

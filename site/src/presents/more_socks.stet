@@ -47,7 +47,7 @@ pub const parcel = Present {
     },
   ],
   tray: spell("I I I YOU YOU THEY THEM THEM SOCKS HAT MOTHS ARE HAVE LOVE LOVE SEEN WEAR")
-    + spell("THINK_OF LOVELY NEVER QUITE VERY DEARLY THE YOUR SUCH AS AS WHENEVER"),
+    + spell("THINK_OF LOVELY NEVER QUITE VERY DEARLY THE YOUR SUCH AS AS WHENEVER AND"),
   answer: [
     spell("THEY ARE AS LOVELY AS YOUR HAT"),
     spell("THE MOTHS LOVE THEM"),

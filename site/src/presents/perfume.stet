@@ -46,7 +46,7 @@ pub const parcel = Present {
     },
   ],
   tray: spell("I I YOU IT IT EVERYONE NOBODY PERFUME AM IS HAS THANK LIKE LIKES NOTICED")
-    + spell("FRAGRANT POWERFUL DELIGHTED OVERWHELMED NEVER QUITE VERY THE FOR MORE THAN"),
+    + spell("FRAGRANT POWERFUL DELIGHTED OVERWHELMED NEVER QUITE VERY THE FOR MORE THAN AND"),
   answer: [
     spell("THANK YOU FOR THE VERY POWERFUL PERFUME"),
     spell("I AM QUITE OVERWHELMED"),

@@ -48,7 +48,7 @@ pub const parcel = Present {
     },
   ],
   tray: spell("I I I YOU THEY THEM THEM POEMS ARE HAVE HAVE CANNOT THANK PRAISE LOVED")
-    + spell("STOPPED_READING TIRED_OF BRILLIANT DULL KIND NOT NEVER QUITE VERY ENOUGH YOUR"),
+    + spell("STOPPED_READING TIRED_OF BRILLIANT DULL KIND NOT NEVER QUITE VERY ENOUGH YOUR AND"),
   answer: [
     spell("I CANNOT PRAISE YOUR POEMS ENOUGH"),
     spell("I HAVE NOT STOPPED_READING THEM"),

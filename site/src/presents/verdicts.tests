@@ -104,3 +104,9 @@ test "every sentence keeps its claim, verdict and score, and every lie names the
   expect codec.hex(sha256.sha256(verdicts)).first_bytes(16) == before.digest
   expect codec.hex(sha256.sha256(readings)).first_bytes(16) == before.reading_digest
 }
+
+test "every magnet keeps its position in its tray, so that saved drafts keep their words" {
+  for at, before in settled {
+    expect presents[at].tray[..before.tray.size].list() == before.tray
+  }
+}

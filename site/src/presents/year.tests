@@ -61,6 +61,12 @@ test "every tray has NEVER, VERY and QUITE" {
   }
 }
 
+test "every tray has one AND" {
+  for present in presents {
+    expect present.tray.count(word => word is :particle(:and)) == 1
+  }
+}
+
 test "a fact about one side of a comparison doesn't make it a lie" {
   present = perfume.parcel
   expect judge(spell("I AM MORE POWERFUL THAN IT"), present.gift, present.facts) is :accepted(_)

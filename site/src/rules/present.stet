@@ -7,6 +7,7 @@ import ./words { Thing, Word }
 pub data Hope { theme: Theme, wish: Text, hint: Text }
 
 // `id` names its picture and what's saved about it, so it mustn't change.
+// Drafts are saved by their magnets' positions in `tray`, so a new magnet has to go on its end.
 // `par` is the score that earns every heart, and `answer` is a truthful note that reaches it.
 pub data Present {
   key id: Text,
