@@ -198,6 +198,18 @@ test "a hint stays hidden until it's asked for, and is about the present in hand
   expect tab.has_text(role(:dialog), "Each magnet can be used once.")
 }
 
+test "the rules explain AND and generalities, and that ALWAYS claims no more of a feeling" {
+  tab = open_tab("/")
+  tab.click("Rules")
+  for rule in [
+    "Join two sentences with AND.",
+    "I LOVE WARM SOCKS claims nothing about hers",
+    "OFTEN and ALWAYS claim more about what you do, but not about what you feel.",
+  ] {
+    expect tab.has_text(role(:dialog), rule)
+  }
+}
+
 test "the page fits a phone, and the next present starts at its top" {
   tab = open_tab("/")
   tab.resize(360, 700)

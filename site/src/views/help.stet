@@ -49,7 +49,7 @@ view Hints() {
 view Rules() {
   <ul>
     <li>
-      <b>"Write up to four sentences. "</b>
+      <b>"Write up to four lines. "</b>
       "Each magnet can be used once. Tap one to add it or take it back, and move it by dragging or with the arrow keys."
     </li>
     <li>
@@ -62,7 +62,19 @@ view Rules() {
     </li>
     <li>
       <b>"Mind the degrees. "</b>
-      "QUITE WARM claims more than WARM, and VERY WARM more still. OFTEN and ALWAYS work in the same way."
+      "QUITE WARM claims more than WARM, and VERY WARM more still. OFTEN and ALWAYS claim more about what you do, but not about what you feel."
+    </li>
+    <li>
+      <b>"Speak in general. "</b>
+      "LIKE, LOVE or HATE can take SOCKS, CAKE, PERFUME, POEMS, BAGPIPES or SINGING without THE, YOUR or SUCH. "
+      "I LOVE WARM SOCKS claims nothing about hers, but it’s worth one point at most either way, and is never tripled. "
+      "She returns such a generality if it has a denial, ALWAYS, a comparison or WHENEVER."
+    </li>
+    <li>
+      <b>"Join two sentences with AND. "</b>
+      "They’re judged and scored as if on separate lines. "
+      "But if she can’t read one of them the whole line is returned, and otherwise a lie in either makes it all a lie. "
+      "A line can’t have both AND and WHENEVER."
     </li>
     <li>
       <b>"Try anything. "</b>
