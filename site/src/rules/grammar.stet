@@ -28,10 +28,20 @@ import ./words { Form, Particle, Thing, Verb, Word }
 
 // Reads a line as one sentence, or as two that AND joins.
 pub fn parse_line(words: [Word], gift: Thing) -> List<Sentence> fails Unreadable {
-  (some(and_at), some(whenever_at)) = (
-    words.find(:particle(:and)),
-    words.find(:particle(:whenever)),
-  ) else return parse_sentences(words, gift)
+  // What's readable as one sentence is read as that, unless it has both AND and WHENEVER.
+  claim if parse(words, gift) returns only and not has_unclear_scope(words) {
+    succeeds and result == [only]
+  }
+
+  claim if has_unclear_scope(words) { fails }
+
+  // Anything else that's read is just the two sentences on either side of an AND.
+  claim if succeeds and parse(words, gift) fails {
+    any joint in 0..words.size { is_joined_at(joint, words, gift, result) }
+  }
+
+  and_at = words.find(:particle(:and)) else return parse_sentences(words, gift)
+  whenever_at = words.find(:particle(:whenever)) else return parse_sentences(words, gift)
 
   // She gives this reason whatever else is wrong, but still stops at the first word that can't fit.
   clash = max(and_at, whenever_at)
@@ -42,6 +52,18 @@ pub fn parse_line(words: [Word], gift: Thing) -> List<Sentence> fails Unreadable
   fail Unreadable { at: clash, need: :scope }
 }
 
+pub spec fn has_unclear_scope(words: [Word]) -> Bool {
+  words.has(:particle(:and)) and words.has(:particle(:whenever))
+}
+
+pub spec fn is_joined_at(joint: Int, words: [Word], gift: Thing, sentences: [Sentence]) -> Bool {
+  0 <= joint < words.size
+    and words[joint] == :particle(:and)
+    and parse(words[..joint], gift) returns first
+    and parse(words[joint + 1..], gift) returns second
+    and sentences == [first, second]
+}
+
 fn parse_sentences(words: [Word], gift: Thing) -> List<Sentence> {
   only = parse(words, gift) catch problem { return parse_halves(words, gift, problem) }
   [only]
@@ -49,6 +71,10 @@ fn parse_sentences(words: [Word], gift: Thing) -> List<Sentence> {
 
 // Each half is read just as it would be alone. `problem` is why the words aren't one sentence.
 fn parse_halves(words: [Word], gift: Thing, problem: Unreadable) -> List<Sentence> {
+  claim if succeeds {
+    any at in 0..words.size { is_joined_at(at, words, gift, result) }
+  }
+
   // One sentence gives out at the AND, or just after it if that could have gone on with a list.
   could_be_list = words.get(problem.at - 1) == Word.particle(:and)
   joint = if could_be_list { problem.at - 1 } else { problem.at }
@@ -63,6 +89,7 @@ fn parse_halves(words: [Word], gift: Thing, problem: Unreadable) -> List<Sentenc
     }
   }
 
+  prove is_joined_at(joint, words, gift, [first, second])
   [first, second]
 }
 

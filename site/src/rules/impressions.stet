@@ -32,6 +32,8 @@ pub fn impressions(sentence: Sentence) -> List<Impression> {
 }
 
 fn hear(remark: Remark) -> Impression? {
+  claim if result is some(heard) { heard.is_general == (remark is :generality(_, _)) }
+
   match remark {
     :description(description) => hear_description(description)
     :likeness(description, comparison) => hear_likeness(description, comparison)

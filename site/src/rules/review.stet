@@ -23,6 +23,14 @@ pub fn Line.points(self) -> Int { @awards.sum(award => award.points) }
 pub type Review { pub readonly lines: List<Line> = [], best_by_theme: Map<Theme, Int> = Map() }
   // Neither a lie nor a line that's returned scores anything.
   claim every line in @lines { line.verdict is :accepted(_) or line.awards.is_empty() }
+  // What she hears in a generality is worth one point at most, either way.
+  claim every line in @lines { are_generalities_capped(line.awards) }
+
+spec fn are_generalities_capped(awards: [Award]) -> Bool {
+  every given in awards {
+    not given.impression.is_general or (-1 <= given.points <= 1 and not given.is_tripled)
+  }
+}
 
 pub fn Review.new() -> Review { Review {} }
 
@@ -63,7 +71,11 @@ pub fn Review.hear(edit self, words: [Word], present: Present) {
   var awards = List<Award>()
   if verdict is :accepted(sentences) {
     for half, sentence in sentences {
+      invariant are_generalities_capped(awards)
+
       for impression in impressions(sentence) {
+        invariant are_generalities_capped(awards)
+
         is_hoped_for = present.hopes_for(impression.theme)
         awards.push(award(edit @best_by_theme, half, impression, is_hoped_for))
       }
@@ -95,7 +107,9 @@ fn award(
 
   best = best_by_theme.get(impression.theme) else 0
   best_by_theme[impression.theme] = max(best, worth)
-  Award { half, impression, points: max(worth - best, 0), is_tripled, is_repeat: best > 0 }
+  is_repeat = best > 0
+  points = if is_repeat { max(worth - best, 0) } else { worth }
+  Award { half, impression, points, is_tripled, is_repeat }
 }
 
 pub fn Review.score(self) -> Int { @lines.sum(line => line.points()) }
