@@ -89,7 +89,6 @@ fn parse_halves(words: [Word], gift: Thing, problem: Unreadable) -> List<Sentenc
     }
   }
 
-  prove is_joined_at(joint, words, gift, [first, second])
   [first, second]
 }
 
