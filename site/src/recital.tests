@@ -79,6 +79,18 @@ test "a reading ends with the lie and its fact in sight, wherever it stands and 
   }
 }
 
+test "the fact is in sight at the end, even if a joined lie is too long to fit with it" {
+  set_time_limit(120s)
+  tab = open_tab("/")
+  tab.resize(320, 568)
+  tab.click(css("#open-cardigan"))
+  post(tab, [
+    "THE CARDIGAN IS NOT AS ELEGANT AS YOUR HAT AND I WILL ALWAYS LIKE IT MORE THAN THE CLOWN",
+  ])
+  wait(1s)
+  expect is_in_sight(tab, css("blockquote"))
+}
+
 test "the letter keeps up with her on a phone, as far as the postscript" {
   set_time_limit(120s)
   tab = open_tab("/")

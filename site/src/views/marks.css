@@ -9,7 +9,7 @@ p { margin: 0 }
 .heard { color: #8c2440 }
 small { color: var(--faint-ink); white-space: nowrap }
 
-blockquote { margin: 0.3rem 0 0; padding: 0.5rem 0.75rem; border: 0; border-radius: 4px; background: #ffdcdc; color: var(--ink); font: 1.05rem/1.3 var(--font-heading) }
+blockquote { margin: 0.3rem 0 0; scroll-margin: 0.3rem; padding: 0.5rem 0.75rem; border: 0; border-radius: 4px; background: #ffdcdc; color: var(--ink); font: 1.05rem/1.3 var(--font-heading) }
 
 .stamp {
   padding: 0 0.45rem;

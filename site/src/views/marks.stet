@@ -3,7 +3,7 @@ import ../rules/facts { Fact }
 import ../rules/review { Award, Line }
 import ../rules/wording { as_prose, fond_reading, strict_reading, trouble }
 
-pub view MarkedLine(line: Line, known: [Fact], ...article) {
+pub view MarkedLine(line: Line, known: [Fact], fact_id: HtmlName, ...article) {
   <article ...>
     <p class="sentence">"{as_prose(line.words)}."</p>
     match line.verdict {
@@ -16,7 +16,7 @@ pub view MarkedLine(line: Line, known: [Fact], ...article) {
         for half, sentence in sentences key half {
           <p class="remark"><span>"It claims "</span>{strict_reading(sentence)}</p>
         }
-        <blockquote><b>"Fact {at + 1}: "</b>{known[at].text}</blockquote>
+        <blockquote id={fact_id}><b>"Fact {at + 1}: "</b>{known[at].text}</blockquote>
       }
       :accepted(sentences) => {
         <strong class="stamp" class.loss={line.points() < 0}>{signed(line.points())}</strong>

@@ -25,6 +25,9 @@ pub view Parlour(reading: Recital) {
     lines = reading.heard.lines
     if reading.is_over and lines.find_where(line => line.verdict is :lie(_, _)) is some(at) {
       Window.scroll_into_view("marked-{at}")
+
+      // A long line may not fit along with its fact, and then it's the fact that has to show.
+      Window.scroll_into_view("against-{at}")
     } else if @ends_the_year {
       Window.scroll_into_view("postscript")
     } else if not lines.is_empty() {
@@ -50,7 +53,12 @@ pub view Parlour(reading: Recital) {
       <div class="letter" role="log">
         <h2>"Dear Aunt Hilda,"</h2>
         for at, line in reading.heard.lines key at {
-          <MarkedLine id="marked-{at}" line={line} known={reading.present.facts}/>
+          <MarkedLine
+            id="marked-{at}"
+            fact_id="against-{at}"
+            line={line}
+            known={reading.present.facts}
+          />
         }
         if @ends_the_year { <Postscript/> }
       </div>
