@@ -67,8 +67,11 @@ read. They're judged and scored as on separate lines, and the page shows both. B
 | Rule | Proved | Where the proof stops, and it's only tested |
 |-|-|-|
 | Each magnet is used at most once. | No board has a magnet in two places, or one that isn't in its tray, even if it's restored from a damaged save. Its note has exactly the placed magnets' words, in order, and never more of a word than the tray does. | Where in its line a moved magnet lands, that a board comes back the same after it's saved, drawing it, and that the page posts that board's note. |
-| A sentence is a lie only when it contradicts a listed fact, and that fact is shown. | Every line of a note is judged, in order. A readable sentence is called a lie exactly when one of its statements contradicts a listed fact, and the verdict names such a fact. A statement contradicts a fact exactly when there's no way for both to be true. Thanks with no adjective make no statement, and every other sentence makes at least one, including a refusal to thank her and thanks from or to anyone else. | Which statements a sentence makes, that the page's "This claims" says the same, that each fact's English matches its formal meaning, and showing the fact. |
+| A sentence is a lie only when it contradicts a listed fact, and that fact is shown. | Every line of a note is judged, in order. A readable line is called a lie exactly when one of its statements contradicts a listed fact, and the verdict names the first such fact. A statement contradicts a fact exactly when there's no way for both to be true. Thanks with no adjective make no statement, and nor does a generality with none on its subject. Every other sentence makes at least one, including a refusal to thank her and thanks from or to anyone else. | Which statements a sentence makes, that the page's "This claims" says the same, that each fact's English matches its formal meaning, and showing the fact. |
 | A sentence that the grammar can't read is returned without penalty. | A line is returned exactly when the grammar refuses it. It leaves the score and the hearts as they were, isn't a lie, and uses up no compliment. | The grammar itself. |
+| A joined line is a lie exactly when one of its halves is. | A line that she reads is one sentence, or just the two on either side of an AND. She'd read each of those alone, and the line is a lie exactly when one of them would be. A line with both AND and WHENEVER is returned, for that reason. | That any two sentences without WHENEVER can be joined, and that they score as on separate lines. |
+| A generality earns little. | Whatever she hears in a generality's feeling is marked as general, and nothing with that mark is tripled or scores more than a point either way. | Which sentences are generalities, that the mark gets as far as the scoring, that the point is earned at all, and that its object's adjectives are neither judged nor scored. |
+| Two wordings of a sentence are treated alike. | Nothing. | All of it, on every sentence that a tray can make. |
 | Every tray permits a truthful note. | Each present has an answer that goes on a board of its own magnets, and that the game's own judging gives three hearts. | Playing those answers on the page. |
 | A lie earns no hearts. | A note with a lie in it gets none, and leaves the best scores as they were. After any note, the shelf has the hearts that it earned, or those that it had already if that's more, and no other present's score changes. No note lowers a best score, and a truthful one that beats it, and 0, takes its place. Only posting calls the function that enters a note's score. | What a truthful note scores, that posting enters the review of the note on the fridge, and saving and drawing the shelf. |
 | Hearts once won are kept. | No method of the records lowers or drops a best score, or takes away a heart. No control, including one that's added later, can write to the browser's storage except through four one-line functions, which save a note's score, the chosen present, a draft and the mute setting. | That those four do only that, and that the shelf shows what's saved. A score that's been edited by hand is believed. |
@@ -77,7 +80,7 @@ The proofs are about calls that return. That nothing panics or hangs is only tes
 the aunt hears, her face and everything else on the page. Her voice is the browser's. The tests
 check what she's asked to say, but nobody has listened to it.
 
-No proof can say what English means, so two files of tests in site/src/presents do that job.
+No proof can say what English means, so the tests in site/src/presents do that job.
 
 **clauses.tests** says each fact again, by hand, in words that the grammar reads. The fact's formal
 meaning has to say all of that and no more, so editing either it or the English fails the test. Levels
@@ -87,19 +90,24 @@ outside the tray, and checks that none is a lie. Deciding which times the Englis
 hand. A fact goes beyond its English in one way, which the test spells out: things that tie are
 given one exact level, which no tray has the words to dispute.
 
-**sentences.tests** goes through every sentence that each tray can make, about 250,000 in all. It
+**sentences.tests** goes through every sentence that each tray can make, about 340,000 in all. It
 checks that:
 
 - no falsehood hides between two facts, or between two parts of a sentence, though she compares one
   statement with one fact at a time;
 - nor between a deed and another that it takes, as finishing a cake takes tasting it, for the pairs
   that the test lists;
-- the part of a sentence that meets one of her hopes follows from the facts;
+- the part of a sentence that earns a tripled compliment follows from the facts;
 - "This claims", read back by code of the test's own, gives just the statements that are judged;
 - the grammar drops no adjective and no denial;
-- only thanks are shown to claim nothing beyond their adjectives.
+- only thanks are shown to claim nothing beyond their adjectives;
+- just the generalities are shown as "in general", and each earns a point, or loses one, where the
+  same feeling about hers would score.
 
-Beside them, verdicts.tests pins each of those sentences' verdicts, and the fact that each lie names.
+**wordings.tests** rewords each of those sentences, by code of its own, and checks that every wording
+is read as the same sentence. **verdicts.tests** pins the claim, verdict, fact and score of the
+250,000 that she could read before she learned other wordings, generalities and joined lines.
+**joined.tests** compares joined lines with their halves, for a sample of the pairs from each tray.
 
 ## Where the brief was silent
 
@@ -133,7 +141,8 @@ On the page:
 - A note has up to four lines. One lie spoils it, but you can post as many notes as you like.
 - A returned sentence stays on the note, with the reason, so that it can be mended.
 - Underlining follows the grammar alone, even if the tray can't finish the sentence.
-- When a reading ends, the letter scrolls back to the first lie and its fact.
+- When a reading ends, the letter scrolls back to the first lie and its fact, or to the fact if
+  they don't both fit.
 - Tabs share one present, so opening a present in one changes the fridge in the others.
 - Each present's best score and latest draft are what's kept. Clear can't be undone.
 - Nothing that a player does on the page lowers a best score or takes a heart off the shelf. If the
