@@ -62,6 +62,23 @@ read. They're judged and scored as on separate lines, and the page shows both. B
 | I THANK YOU OFTEN FOR IT; I THANK YOU FOR IT OFTEN | OFTEN has both to follow the verb's own object and to end the clause. |
 | WHENEVER I THINK OF YOU I WEAR THEM | WHENEVER has to be followed by a way that you use the present. |
 
+## Undoing a Clear
+
+After Clear, the empty line offers Undo where its cross was. Undo gives back exactly the words that
+were cleared, in their order, whether they were true, a lie or unreadable. It makes that the line
+being written, and saves the draft. It changes no other line, no other present's draft and no best
+score.
+
+- Each line of each present remembers its own latest Clear. A line that's emptied a magnet at a time
+  offers nothing.
+- The offer ends once it's used, or a magnet is put on that line in any tab, even if the magnet is
+  then taken off. Working on other lines, posting and visiting another present don't end it.
+- The offer isn't saved, so a reload forgets it and other tabs don't show it.
+- Undo takes the same magnets from the tray. If one is now on another line, it takes a spare with
+  the same word. If there's no spare, Undo is greyed out, and the line names the words to take back
+  first. It never brings back part of a line.
+- From the keyboard, Clear leaves the focus on Undo, and Undo leaves it on Clear.
+
 ## The rules, and what holds them
 
 | Rule | Proved | Where the proof stops, and it's only tested |
@@ -144,7 +161,7 @@ On the page:
 - When a reading ends, the letter scrolls back to the first lie and its fact, or to the fact if
   they don't both fit.
 - Tabs share one present, so opening a present in one changes the fridge in the others.
-- Each present's best score and latest draft are what's kept. Clear can't be undone.
+- Each present's best score and latest draft are what's kept.
 - Nothing that a player does on the page lowers a best score or takes a heart off the shelf. If the
   browser's storage is full, the page warns that it can't save, and new hearts last until a reload.
 
