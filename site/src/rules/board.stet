@@ -77,6 +77,31 @@ pub fn Board.clear_line(edit self, line: LineIndex) {
   @placed.retain(placement => placement.line != line)
 }
 
+// The words that the tray has run out of, once for each magnet that it lacks.
+pub data Shortage { words: List<Word> }
+
+// Puts the words of some cleared magnets back on a line, using only magnets that are in the tray.
+pub fn Board.with_line_back(self, line: LineIndex, cleared: [Size]) -> Board {
+  require every magnet in cleared { magnet < @tray.size }
+
+  var board = self, missing = List<Word>()
+  for magnet in cleared {
+    if board.spare_like(magnet) is some(spare) {
+      board.placed.push(Placement { magnet: spare, line })
+    } else {
+      missing.push(@tray[magnet])
+    }
+  }
+
+  if not missing.is_empty() { fail Shortage { words: missing } }
+  board
+}
+
+// The magnet itself if it's in the tray, or else another there that has its word.
+fn Board.spare_like(self, magnet: Size) -> Size? {
+  if @line_of(magnet) is none { magnet } else { @spare_magnet(@tray[magnet]) }
+}
+
 // Lays a note out in magnets, or returns none if the tray or the lines run out.
 pub fn Board.spelling(note: [List<Word>], tray: [Word]) -> Board? {
   claim if result is some(spelled) { spelled.tray == tray }

@@ -53,3 +53,43 @@ test "a damaged layout is restored as far as it makes sense" {
   board = Board.restored([[1, 7, -1], [0, 0], [], [], [2]], spell("YOU THANK I"))
   expect board.layout() == [[1], [0], [], []]
 }
+
+test "a line comes back on its own magnets, or on a twin of one that's in use" {
+  var board = Board(spell("I I LOVE YOU YOU"))
+  expect board.with_line_back(1, [1, 2, 4]).layout() == [[], [1, 2, 4], [], []]
+  board.place(4, 0)
+  expect board.with_line_back(1, [1, 2, 4]).layout() == [[4], [1, 2, 3], [], []]
+  board.place(3, 2)
+  board.place(2, 2)
+  expect board.with_line_back(1, [1, 2, 4]) fails Shortage { words: spell("LOVE YOU") }
+}
+
+test "a cleared line comes back exactly when the tray has its words" (
+  written: List<Magnet>,
+  moves: List<(Magnet, LineIndex)>,
+  line: LineIndex,
+) {
+  var board = Board(spell("I I I YOU YOU LOVE"))
+  for magnet in written { board.place(magnet, line) }
+  (cleared, words) = (board.magnets_on(line), board.words_on(line))
+  board.clear_line(line)
+  for (magnet, other) in moves {
+    if other != line { board.place(magnet, other) }
+  }
+
+  // Crosses off the note's words, and then the line's, from a list of the tray's.
+  var left = copy board.tray, missing = List<Word>()
+  for word in board.note().flat_map(on_line => on_line) + words {
+    if left.find(word) is some(at) { _ = left.remove(at) } else { missing.push(word) }
+  }
+
+  after = board.with_line_back(line, cleared) catch shortage {
+    expect shortage.words == missing and not missing.is_empty()
+    return
+  }
+
+  expect missing.is_empty() and after.words_on(line) == words
+  for other in 0..line_count {
+    expect other == line or after.magnets_on(other) == board.magnets_on(other)
+  }
+}
