@@ -13,9 +13,10 @@ footer p { font-size: 1.2rem }
   outline: 0;
 }
 
+.line:has(.undo) { grid-template-columns: minmax(0, 1fr) auto; column-gap: 0.4rem }
 .line.active { background: #fdf0d2 }
 .magnets { display: flex; flex-wrap: wrap; gap: 0.4rem 0.3rem }
-.placed, .clear { position: relative; z-index: 1 }
+.placed, .clear, .undo { position: relative; z-index: 1 }
 .placed { animation: snap 0.14s ease-out }
 .making-room::before { content: ""; position: absolute; inset: -7px auto -9px -6px; width: 3px; background: var(--berry) }
 

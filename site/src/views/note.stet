@@ -1,3 +1,4 @@
+import browser
 import icons { Icon }
 import ../game
 import ../hand { Landing }
@@ -41,6 +42,16 @@ view Line(line: LineIndex) {
   }
 
   live gloss = gloss_of(@on_line, game.present.gift)
+  live awaited = game.undo_waits_for(line).map(word => word.text())
+
+  fn clear() {
+    game.clear_line(line)
+    Window.focus("undo-{line}")
+  }
+
+  fn undo() {
+    if game.undo_clear(line) { Window.focus("clear-{line}") }
+  }
 
   <div
     id="line-{line}"
@@ -77,15 +88,29 @@ view Line(line: LineIndex) {
     if not @on_line.is_empty() {
       <button
         type="button"
+        id="clear-{line}"
         class="clear ghost icon small"
         aria-label="Clear sentence {line + 1}"
-        on.click={game.clear_line(line)}
+        on.click={clear()}
       >
         <Icon name={icons.x}/>
       </button>
+    } else if game.offers_undo(line) {
+      <button
+        type="button"
+        id="undo-{line}"
+        class="undo small"
+        aria-label="Undo clearing sentence {line + 1}"
+        aria-disabled={not @awaited.is_empty()}
+        aria-describedby="gloss-{line}"
+        on.click={undo()}
+      >
+        "Undo"
+      </button>
     }
-    <p class="gloss" class.readable={@gloss.is_readable} aria-live="polite">
+    <p id="gloss-{line}" class="gloss" class.readable={@gloss.is_readable} aria-live="polite">
       {@gloss.text}
+      if not @awaited.is_empty() { "To undo, first take back {@awaited.join(", ")}." }
       if game.exposed_lie(line) is some(fact) {
         <strong>" That contradicts fact {fact + 1}."</strong>
       }

@@ -1,0 +1,148 @@
+// Undoing a Clear.
+import test_tabs { BrowserTab, css, open_blank_tab, open_tab }
+import ./helpers { line, placed, tap_out, write }
+
+with test_tabs
+
+// These count sentences from 1, as the page does.
+fn clear(sentence: Int) -> Text { "Clear sentence {sentence}" }
+
+fn undo(sentence: Int) -> Text { "Undo clearing sentence {sentence}" }
+
+fn offers(tab: BrowserTab) -> List<Int> {
+  [1, 2, 3, 4].filter(sentence => tab.is_visible(undo(sentence)))
+}
+
+fn is_being_written(tab: BrowserTab, sentence: Int) -> Bool {
+  tab.attribute("Write sentence {sentence}", "aria-pressed") == "true"
+}
+
+fn lines(tab: BrowserTab) -> List<Text> { List.filled_by(4, index => line(tab, index)) }
+
+fn has_best(tab: BrowserTab, score: Int) -> Bool {
+  tab.has_text(css(".goal"), "Your best is {score}.")
+}
+
+fn post_and_return(tab: BrowserTab) {
+  helpers.post(tab, [])
+  tab.click("Back to the fridge")
+}
+
+test "Clear sends a line's magnets to the tray, and Undo brings them back" {
+  tab = open_tab("/")
+  tap_out(tab, "THANK YOU FOR THE SOCKS")
+  tab.click(clear(1))
+  expect tab.count(css(`#tray [aria-disabled="true"]`)) == 0
+  expect offers(tab) == [1] and tab.texts(css(".undo")) == ["Undo"]
+  expect not tab.is_visible(clear(1)) and tab.is_disabled("Post the note")
+
+  tab.click(undo(1))
+  expect lines(tab) == ["THANK YOU FOR THE SOCKS", "", "", ""]
+  expect tab.count(css(`#tray [aria-disabled="true"]`)) == 5
+  expect offers(tab) == [] and tab.is_visible(clear(1))
+  post_and_return(tab)
+  expect has_best(tab, 2)
+}
+
+test "each line remembers its own Clear, and they can be undone in either order" {
+  (first, second) = each((1, 3), (3, 1))
+  tab = open_tab("/")
+  write(tab, ["THANK YOU", "THEY ARE QUITE WARM", "I HAVE NEVER SEEN SUCH SOCKS"])
+  tab.click(clear(1))
+  tab.click(clear(3))
+  expect offers(tab) == [1, 3]
+  tab.click(undo(first))
+  expect offers(tab) == [second]
+  tab.click(undo(second))
+  expect lines(tab) == ["THANK YOU", "THEY ARE QUITE WARM", "I HAVE NEVER SEEN SUCH SOCKS", ""]
+  post_and_return(tab)
+  expect has_best(tab, 16) and tab.count(css("#open-socks .earned")) == 2
+}
+
+test "an offer outlasts posting, and Undo chooses its line but leaves the best score" {
+  tab = open_tab("/")
+  tap_out(tab, "THEY ARE QUITE WARM")
+  tab.click(clear(1))
+  tab.click("Write sentence 2")
+  tap_out(tab, "I LOVE YOU")
+  post_and_return(tab)
+  expect has_best(tab, 2) and is_being_written(tab, 2)
+
+  tab.click(undo(1))
+  expect lines(tab) == ["THEY ARE QUITE WARM", "I LOVE YOU", "", ""]
+  expect has_best(tab, 2) and is_being_written(tab, 1)
+  post_and_return(tab)
+  expect has_best(tab, 8)
+}
+
+test "a magnet on the line ends the offer for good, and taking it back makes no new one" {
+  tab = open_tab("/")
+  tap_out(tab, "THANK YOU")
+  tab.click(clear(1))
+  tap_out(tab, "KIND")
+  tab.click(placed("KIND"))
+  expect offers(tab) == []
+
+  tap_out(tab, "THEY ARE WARM")
+  tab.click(clear(1))
+  tab.click(undo(1))
+  expect line(tab, 0) == "THEY ARE WARM"
+  for word in ["THEY", "ARE", "WARM"] { tab.click(placed(word)) }
+  expect offers(tab) == []
+}
+
+test "an offer outlasts a visit to another present, but not a reload" {
+  tab = open_tab("/")
+  tap_out(tab, "THANK YOU")
+  tab.click(clear(1))
+  tab.click(css("#open-cake"))
+  expect offers(tab) == []
+  tab.click(css("#open-socks"))
+  tab.click(undo(1))
+  expect line(tab, 0) == "THANK YOU"
+  tab.reload()
+  expect line(tab, 0) == "THANK YOU"
+
+  tab.click(clear(1))
+  tab.reload()
+  expect line(tab, 0) == "" and offers(tab) == []
+}
+
+test "a lie and an unreadable line come back as they were" {
+  tab = open_tab("/")
+  tap_out(tab, "THEY ARE LOVELY")
+  post_and_return(tab)
+  tab.click(clear(1))
+  expect tab.count(css("#line-0 strong")) == 0
+  tab.click(undo(1))
+  expect tab.texts(css("#line-0 strong")) == ["That contradicts fact 1."]
+
+  tab.click("Write sentence 2")
+  tap_out(tab, "SOCKS THE FOR")
+  reason = tab.texts(css("#line-1 .gloss:not(.readable)"))
+  tab.click(clear(2))
+  expect tab.texts(css("#line-1 .gloss")) != reason
+  tab.click(undo(2))
+  expect line(tab, 1) == "SOCKS THE FOR" and tab.texts(css("#line-1 .gloss")) == reason
+}
+
+test "on a phone, Undo fits beside the prompt, and the focus goes from Clear to Undo and back" {
+  tab = open_blank_tab()
+  if each(false, true) { tab.add_touch_screen() }
+  tab.resize(390, 800)
+  tab.visit("/")
+  tab.click(css("#open-poems"))
+  tap_out(tab, "I HAVE NOT STOPPED_READING THEM AND I NEVER TIRED_OF THEM")
+  tab.press_in(clear(1), "enter")
+  expect tab.is_focused(undo(1))
+
+  (button, row) = (tab.bounding_box(undo(1)), tab.bounding_box(css("#line-0")))
+  expect button.x + button.width <= row.x + row.width
+  expect not tab.overflows_horizontally(css("html, .undo, #line-0 .magnets"))
+  expect tab.has_text("Write sentence 1", "Tap or drag magnets to make a sentence.")
+  expect not button.overlaps(tab.bounding_box("Write sentence 1"))
+
+  tab.press("enter")
+  expect line(tab, 0) == "I HAVE NOT STOPPED READING THEM AND I NEVER TIRED OF THEM"
+  expect tab.count(css(".placed")) == 10 and tab.is_focused(clear(1))
+}
