@@ -77,6 +77,8 @@ pub fn undo_waits_for(line: LineIndex) -> List<Word> {
 
 // Returns false, and changes nothing, if there's no offer or it's waiting for some words.
 pub fn undo_clear(line: LineIndex) -> Bool {
+  // A tab that was frozen may have missed another's save, which Undo mustn't overwrite.
+  @drafts.read_again()
   swept = @cleared.get((@round, line)) else return false
   keep(@magnets.with_line_back(line, swept) catch _ { return false })
   @active_line = line

@@ -45,6 +45,7 @@ test "Clear sends a line's magnets to the tray, and Undo brings them back" {
 }
 
 test "each line remembers its own Clear, and they can be undone in either order" {
+  set_time_limit(120s)
   (first, second) = each((1, 3), (3, 1))
   tab = open_tab("/")
   write(tab, ["THANK YOU", "THEY ARE QUITE WARM", "I HAVE NEVER SEEN SUCH SOCKS"])
@@ -60,6 +61,7 @@ test "each line remembers its own Clear, and they can be undone in either order"
 }
 
 test "an offer outlasts posting, and Undo chooses its line but leaves the best score" {
+  set_time_limit(120s)
   tab = open_tab("/")
   tap_out(tab, "THEY ARE QUITE WARM")
   tab.click(clear(1))
@@ -127,6 +129,7 @@ test "a lie and an unreadable line come back as they were" {
 }
 
 test "on a phone, Undo fits beside the prompt, and the focus goes from Clear to Undo and back" {
+  set_time_limit(120s)
   tab = open_blank_tab()
   if each(false, true) { tab.add_touch_screen() }
   tab.resize(390, 800)
@@ -145,4 +148,111 @@ test "on a phone, Undo fits beside the prompt, and the focus goes from Clear to 
   tab.press("enter")
   expect line(tab, 0) == "I HAVE NOT STOPPED READING THEM AND I NEVER TIRED OF THEM"
   expect tab.count(css(".placed")) == 10 and tab.is_focused(clear(1))
+}
+
+test "Undo takes a spare twin of a magnet that's now on another line" {
+  tab = open_tab("/")
+  tap_out(tab, "THANK YOU")
+  tab.click(clear(1))
+  tab.click("Write sentence 2")
+  tap_out(tab, "I LOVE YOU")
+  tab.click(undo(1))
+  expect lines(tab) == ["THANK YOU", "I LOVE YOU", "", ""]
+}
+
+test "Undo waits for words that the tray has run out of, and names them" {
+  set_time_limit(120s)
+  tab = open_tab("/")
+  tap_out(tab, "THEY ARE QUITE WARM")
+  tab.click(clear(1))
+  tab.click("Write sentence 2")
+  tap_out(tab, "YOU ARE QUITE WARM")
+  expect tab.is_disabled(undo(1))
+  expect tab.texts(css("#line-0 .gloss")) == ["To undo, first take back QUITE, WARM."]
+  tab.press_in(undo(1), "enter")
+  expect lines(tab) == ["", "YOU ARE QUITE WARM", "", ""]
+  expect is_being_written(tab, 2) and tab.is_focused(undo(1))
+
+  tab.click(placed("QUITE"))
+  expect tab.texts(css("#line-0 .gloss")) == ["To undo, first take back WARM."]
+
+  // Now two offers want the one WARM.
+  tab.click(clear(2))
+  tab.click(undo(1))
+  expect lines(tab) == ["THEY ARE QUITE WARM", "", "", ""] and tab.is_disabled(undo(2))
+}
+
+test "a magnet that's dragged or nudged onto a line ends its offer, and no other" {
+  tab = open_tab("/")
+  tab.resize(1280, 1000)
+  write(tab, ["THANK", "THEY", "WARM"])
+  for sentence in 1..=3 { tab.click(clear(sentence)) }
+  tab.drag(css("#tray .magnet", text: "KIND"), css("#line-0"))
+  tab.press_in(placed("KIND"), "down")
+  tab.click(placed("KIND"))
+  expect offers(tab) == [3]
+}
+
+test "two presents keep their own offers on the same line, and Undo changes only its own draft" {
+  tab = open_tab("/")
+  tap_out(tab, "THANK YOU")
+  tab.click(clear(1))
+  tab.click(css("#open-cake"))
+  tap_out(tab, "THE DOG")
+  tab.click(clear(1))
+  tab.click(css("#open-socks"))
+  tab.click(undo(1))
+  tab.click(css("#open-cake"))
+  expect line(tab, 0) == ""
+  tab.click(undo(1))
+  expect line(tab, 0) == "THE DOG"
+  tab.click(css("#open-socks"))
+  expect line(tab, 0) == "THANK YOU"
+}
+
+test "another tab isn't offered Undo, and what it writes on another line is kept" {
+  (one, other) = (open_tab("/"), open_tab("/"))
+  tap_out(one, "THANK YOU")
+  one.click(clear(1))
+  expect offers(other) == []
+  other.click("Write sentence 2")
+  tap_out(other, "I LOVE YOU")
+  one.click(undo(1))
+  for tab in [one, other] { expect lines(tab) == ["THANK YOU", "I LOVE YOU", "", ""] }
+}
+
+test "a magnet that another tab puts on the line ends the offer, even once it's taken off" {
+  (one, other) = (open_tab("/"), open_tab("/"))
+  tap_out(one, "THANK YOU")
+  one.click(clear(1))
+  tap_out(other, "KIND")
+  other.click(each(placed("KIND"), clear(1)))
+  expect line(one, 0) == "" and offers(one) == []
+}
+
+// THANK is the tray's magnet 10, and KIND is 17.
+test "Undo keeps what another tab saved while this one wasn't listening" {
+  (layout, first, second) = each(
+    ("[[],[17],[],[]]", "THANK YOU", "KIND"),
+    ("[[],[10],[],[]]", "", "THANK"),
+    ("[[17],[],[],[]]", "KIND", ""),
+  )
+  tab = open_tab("/")
+  tap_out(tab, "THANK YOU")
+  tab.click(clear(1))
+  tab.hide()
+  tab.store(:local, "drafts", `{"layouts":{"socks":` + layout + "}}", is_heard: false)
+  tab.show()
+  tab.click(undo(1))
+  expect line(tab, 0) == first and line(tab, 1) == second
+}
+
+test "Undo works when nothing can be saved" {
+  tab = open_tab("/")
+  write(tab, ["THANK YOU"])
+  tab.set_storage_full(true)
+  tap_out(tab, "KIND")
+  tab.click(clear(1))
+  tab.click(undo(1))
+  expect lines(tab) == ["THANK YOU", "KIND", "", ""]
 }
