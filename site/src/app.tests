@@ -210,6 +210,12 @@ test "the rules explain AND and generalities, and that ALWAYS claims no more of 
   }
 }
 
+test "the rules mention Undo" {
+  tab = open_tab("/")
+  tab.click("Rules")
+  expect tab.has_text(role(:dialog), "The cross clears a line, and Undo brings it back")
+}
+
 test "the page fits a phone, and the next present starts at its top" {
   tab = open_tab("/")
   tab.resize(360, 700)

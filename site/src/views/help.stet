@@ -53,6 +53,11 @@ view Rules() {
       "Each magnet can be used once. Tap one to add it or take it back, and move it by dragging or with the arrow keys."
     </li>
     <li>
+      <b>"Change your mind. "</b>
+      "The cross clears a line, and Undo brings it back, until you put a magnet on that line or reload the page. "
+      "Undo needs the line’s words to be in the tray."
+    </li>
+    <li>
       <b>"Don’t lie. "</b>
       "A sentence is a lie only if it contradicts one of the listed facts, and one lie spoils the whole note."
     </li>
