@@ -58,6 +58,14 @@ spec fn Board.written_on(self, line: Int) -> List<Word> {
   @placed.filter(placement => placement.line == line).map(placement => @tray[placement.magnet])
 }
 
+spec fn Board.times_used(self, word: Word) -> Int {
+  @placed.count(placement => @tray[placement.magnet] == word)
+}
+
+spec fn Board.times_wanted(self, word: Word, cleared: [Size]) -> Int {
+  @times_used(word) + cleared.count(magnet => @tray[magnet] == word)
+}
+
 // Moves a magnet from wherever it is to just before another, or else to the end of the line.
 pub fn Board.place(edit self, magnet: Size, line: LineIndex, before: Size? = none) {
   require magnet < @tray.size
@@ -84,8 +92,34 @@ pub data Shortage { words: List<Word> }
 pub fn Board.with_line_back(self, line: LineIndex, cleared: [Size]) -> Board {
   require every magnet in cleared { magnet < @tray.size }
 
+  // The line gains exactly those words, in their order, and every other line keeps its magnets.
+  claim if succeeds {
+    result.tray == @tray
+      and result.written_on(line) == @written_on(line) + cleared.map(magnet => @tray[magnet])
+  }
+
+  claim if succeeds {
+    every other: LineIndex {
+      other == line or result.magnets_on(other) == @magnets_on(other)
+    }
+  }
+
+  // It's refused only if the tray has too few of some word left.
+  claim if fails {
+    any word: Word { @times_wanted(word, cleared) > @tray.count_of(word) }
+  }
+
   var board = self, missing = List<Word>()
-  for magnet in cleared {
+  for at, magnet in cleared {
+    invariant if missing.is_empty() {
+      board.written_on(line) == @written_on(line) + cleared[..at].map(done => @tray[done])
+    }
+
+    invariant every word: Word { board.times_used(word) <= @times_wanted(word, cleared[..at]) }
+    invariant if missing.first() is some(word) {
+      @times_wanted(word, cleared[..at]) > @tray.count_of(word)
+    }
+
     if board.spare_like(magnet) is some(spare) {
       board.placed.push(Placement { magnet: spare, line })
     } else {
@@ -99,6 +133,15 @@ pub fn Board.with_line_back(self, line: LineIndex, cleared: [Size]) -> Board {
 
 // The magnet itself if it's in the tray, or else another there that has its word.
 fn Board.spare_like(self, magnet: Size) -> Size? {
+  require magnet < @tray.size
+  claim if result is some(spare) {
+    spare < @tray.size and @tray[spare] == @tray[magnet] and @line_of(spare) is none
+  }
+
+  claim if result is none { @times_used(@tray[magnet]) >= @tray.count_of(@tray[magnet]) } by {
+    if result is none { a_word_with_no_spare_is_used_up(self, @tray[magnet]) }
+  }
+
   if @line_of(magnet) is none { magnet } else { @spare_magnet(@tray[magnet]) }
 }
 

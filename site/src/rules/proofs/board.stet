@@ -51,6 +51,20 @@ proof fn placed_are_among_tray(board: Board, word: Word) {
   places_are_counted(board.tray, word, board.tray.size)
 }
 
+// The other way round, each of the word's places in the tray belongs to a placed magnet.
+proof fn a_word_with_no_spare_is_used_up(board: Board, word: Word) {
+  require every magnet in 0..board.tray.size {
+    board.tray[magnet] != word or any placement in board.placed { placement.magnet == magnet }
+  }
+
+  claim board.times_used(word) >= board.tray.count_of(word)
+
+  spec used = board.placed.filter(placement => board.tray[placement.magnet] == word)
+  spec places = range_list(0, board.tray.size).filter(magnet => board.tray[magnet] == word)
+  pigeonhole(places, magnet => magnet, used.map(placement => Int(placement.magnet)))
+  places_are_counted(board.tray, word, board.tray.size)
+}
+
 proof fn places_are_counted(tray: [Word], word: Word, size: Int) {
   require 0 <= size <= tray.size
   claim range_list(0, size).count(magnet => tray[magnet] == word) == tray[..size].count_of(word)
