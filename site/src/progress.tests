@@ -45,6 +45,8 @@ test "no control lowers a best score or takes a heart off the shelf" {
 
   tab.press("escape")
   tab.click("Clear sentence 2")
+  tab.click("Clear sentence 3")
+  tab.click("Undo clearing sentence 3")
   tab.click(placed("QUITE"))
   tab.click("Write sentence 2")
   tab.drag(css("#tray .magnet", text: "HATE"), css("#line-1"))
