@@ -72,7 +72,8 @@ score.
 - Each line of each present remembers its own latest Clear. A line that's emptied a magnet at a time
   offers nothing.
 - The offer ends once it's used, or a magnet is put on that line in any tab, even if the magnet is
-  then taken off. Working on other lines, posting and visiting another present don't end it.
+  then taken off. Working on other lines, posting and visiting another present don't end it. A tab
+  that the browser has frozen can miss a magnet that came and went, and then keeps its offer.
 - The offer isn't saved, so a reload forgets it and other tabs don't show it.
 - Undo takes the same magnets from the tray. If one is now on another line, it takes a spare with
   the same word. If there's no spare, Undo is greyed out, and the line names the words to take back
@@ -92,6 +93,7 @@ score.
 | Every tray permits a truthful note. | Each present has an answer that goes on a board of its own magnets, and that the game's own judging gives three hearts. | Playing those answers on the page. |
 | A lie earns no hearts. | A note with a lie in it gets none, and leaves the best scores as they were. After any note, the shelf has the hearts that it earned, or those that it had already if that's more, and no other present's score changes. No note lowers a best score, and a truthful one that beats it, and 0, takes its place. Only posting calls the function that enters a note's score. | What a truthful note scores, that posting enters the review of the note on the fridge, and saving and drawing the shelf. |
 | Hearts once won are kept. | No method of the records lowers or drops a best score, or takes away a heart. No control, including one that's added later, can write to the browser's storage except through four one-line functions, which save a note's score, the chosen present, a draft and the mute setting. | That those four do only that, and that the shelf shows what's saved. A score that's been edited by hand is believed. |
+| Undo gives back exactly the words that were cleared, and changes nothing else. | Putting magnets back on a line adds exactly their words to it, in order, and leaves every other line's magnets as they were. It's refused only if the tray has too few of some word left. Undo enters no score. | That the page remembers the right magnets for each line and present, when an offer ends, which of two like magnets is taken, which words it asks for, and that only this present's draft is saved. |
 
 The proofs are about calls that return. That nothing panics or hangs is only tested, and so are what
 the aunt hears, her face and everything else on the page. Her voice is the browser's. The tests
