@@ -82,22 +82,29 @@ score.
 
 ## The rules, and what holds them
 
-| Rule | Proved | Where the proof stops, and it's only tested |
-|-|-|-|
-| Each magnet is used at most once. | No board has a magnet in two places, or one that isn't in its tray, even if it's restored from a damaged save. Its note has exactly the placed magnets' words, in order, and never more of a word than the tray does. | Where in its line a moved magnet lands, that a board comes back the same after it's saved, drawing it, and that the page posts that board's note. |
-| A sentence is a lie only when it contradicts a listed fact, and that fact is shown. | Every line of a note is judged, in order. A readable line is called a lie exactly when one of its statements contradicts a listed fact, and the verdict names the first such fact. A statement contradicts a fact exactly when there's no way for both to be true. Thanks with no adjective make no statement, and nor does a generality with none on its subject. Every other sentence makes at least one, including a refusal to thank her and thanks from or to anyone else. | Which statements a sentence makes, that the page's "This claims" says the same, that each fact's English matches its formal meaning, and showing the fact. |
-| A sentence that the grammar can't read is returned without penalty. | A line is returned exactly when the grammar refuses it. It leaves the score and the hearts as they were, isn't a lie, and uses up no compliment. | The grammar itself. |
-| A joined line is a lie exactly when one of its halves is. | A line that she reads is one sentence, or just the two on either side of an AND. She'd read each of those alone, and the line is a lie exactly when one of them would be. A line with both AND and WHENEVER is returned, for that reason. | That any two sentences without WHENEVER can be joined, and that they score as on separate lines. |
-| A generality earns little. | Whatever she hears in a generality's feeling is marked as general, and nothing with that mark is tripled or scores more than a point either way. | Which sentences are generalities, that the mark gets as far as the scoring, that the point is earned at all, and that its object's adjectives are neither judged nor scored. |
-| Two wordings of a sentence are treated alike. | Nothing. | All of it, on every sentence that a tray can make. |
-| Every tray permits a truthful note. | Each present has an answer that goes on a board of its own magnets, and that the game's own judging gives three hearts. | Playing those answers on the page. |
-| A lie earns no hearts. | A note with a lie in it gets none, and leaves the best scores as they were. After any note, the shelf has the hearts that it earned, or those that it had already if that's more, and no other present's score changes. No note lowers a best score, and a truthful one that beats it, and 0, takes its place. Only posting calls the function that enters a note's score. | What a truthful note scores, that posting enters the review of the note on the fridge, and saving and drawing the shelf. |
-| Hearts once won are kept. | No method of the records lowers or drops a best score, or takes away a heart. No control, including one that's added later, can write to the browser's storage except through four one-line functions, which save a note's score, the chosen present, a draft and the mute setting. | That those four do only that, and that the shelf shows what's saved. A score that's been edited by hand is believed. |
-| Undo gives back exactly the words that were cleared, and changes nothing else. | Putting magnets back on a line adds exactly their words to it, in order, and leaves every other line's magnets as they were. It's refused only if the tray has too few of some word left. Undo enters no score. | That the page remembers the right magnets for each line and present, when an offer ends, which of two like magnets is taken, which words it asks for, and that only this present's draft is saved. |
+The proofs cover the functions that keep the magnets, judge a line and keep the best scores. These
+are only tested, for every rule below:
 
-The proofs are about calls that return. That nothing panics or hangs is only tested, and so are what
-the aunt hears, her face and everything else on the page. Her voice is the browser's. The tests
-check what she's asked to say, but nobody has listened to it.
+- **The page:** that each control calls the right function on the right note, and that the answer is
+  shown, saved and reopened correctly.
+- **The English:** which lines the grammar reads, which statements a sentence makes, and that those
+  match "This claims". So is the match between each fact's English and its formal meaning.
+- **The aunt:** what she hears, what a truthful note scores, and her face. The tests check what
+  she's asked to say, in the browser's voice, but nobody has listened to it.
+- **That nothing panics or hangs.**
+
+| Rule | Proved | Also only tested |
+|-|-|-|
+| Each magnet is used at most once. | No magnet is in two places or comes from outside the tray, even after a damaged save. The note has exactly the placed magnets' words, in order, and never more of a word than the tray does. | Where in its line a moved magnet lands. |
+| A sentence is a lie only when it contradicts a listed fact, and that fact is shown. | Every line is judged. A readable line is a lie exactly when one of its statements can't be true along with some listed fact, and the verdict names the first such fact. Every sentence makes a statement, except thanks with no adjective and a generality with none on its subject. | That no falsehood slips through by needing two facts to expose it, or common sense, such as that finishing a cake takes tasting it. |
+| A sentence that the grammar can't read is returned without penalty. | A line is returned exactly when the grammar refuses it. It leaves the score and the hearts as they were, isn't a lie, and uses up no compliment. | |
+| A joined line is a lie exactly when one of its halves is. | She reads a joined line as just the two sentences on either side of its AND. She'd read each alone, and the line is a lie exactly when one of them would be. A line with both AND and WHENEVER is returned, for that reason. | That any two sentences without WHENEVER can be joined, and that they score as on separate lines. |
+| A generality earns little. | She hears a generality's feeling as general. Nothing that's scored as general is tripled, or worth more than a point either way. | That what she hears as general is scored as general, that it earns its point at all, and that its object's adjectives are neither judged nor scored. |
+| Two wordings of a sentence are treated alike. | Nothing. | All of it, on every sentence that a tray can make. |
+| Every tray permits a truthful note. | Each present has an answer that can be made from its own magnets, and that the game gives three hearts. | |
+| A lie earns no hearts. | A note with a lie in it gets none, and changes no best score. A truthful note becomes its present's best if it scores above both 0 and the old best, and the shelf then has its hearts. No other present's score changes. | |
+| Hearts once won are kept. | Entering a note's score never lowers a best score or takes away a heart, and only the code that posts a note enters one. The page can write to the browser's storage only through four one-line functions, which save a score, the chosen present, a draft and the mute setting. | That those four do only that. A score that's been edited by hand is believed. |
+| Undo gives back exactly the words that were cleared, and changes nothing else. | Putting a list of magnets back on a line adds exactly their words, in order, and leaves the other lines as they were. It's refused only if the tray has too few of some word left. | That the list is the one that was cleared, and that Undo changes no best score and no other present's draft. Also when an offer ends, which of two like magnets is taken, and which words it asks for. |
 
 No proof can say what English means, so the tests in site/src/presents do that job.
 
