@@ -1,5 +1,5 @@
 import test_tabs { BrowserTab, css, open_blank_tab, open_tab }
-import ./helpers { line, placed, tap_out }
+import ./helpers { in_tray, line, open_phone, placed, scroll_to_bottom, scrolled, tap_out }
 
 with test_tabs
 
@@ -57,6 +57,42 @@ test "a finger can tap a magnet or drag it" {
   tab.finger_move(placed("WARM"), 5.0, 15.0)
   tab.finger_up()
   expect line(tab, 0) == "VERY WARM"
+}
+
+// Puts a finger on a magnet, and at once slides it this many pixels right and down.
+fn swipe(tab: BrowserTab, magnet: Str, right: F64, down: F64) {
+  tab.finger_down(magnet, 15.0, 15.0)
+  tab.finger_move(magnet, 15.0 + right, 15.0 + down)
+  tab.finger_up()
+}
+
+test "a swipe down from a magnet scrolls towards the facts, and leaves the note alone" {
+  set_time_limit(120s)
+  tab = open_phone(390, 664)
+  tab.click("Write sentence 3")
+  tap_out(tab, "THEY ARE QUITE WARM")
+  for magnet in [placed("QUITE"), css("#spare-{helpers.spare(tab, "YOU")}")] {
+    scroll_to_bottom(tab)
+    before = scrolled(tab)
+    swipe(tab, magnet, 0.0, 250.0)
+    expect line(tab, 2) == "THEY ARE QUITE WARM"
+    expect scrolled(tab) < before - 200.0
+  }
+}
+
+test "a swipe from the tray up to a cleared line leaves it empty, with its Undo" {
+  set_time_limit(120s)
+  tab = open_phone(390, 664)
+  tab.click("Write sentence 3")
+  tap_out(tab, "THEY ARE QUITE WARM")
+  tab.tap("Clear sentence 3")
+  scroll_to_bottom(tab)
+  tab.finger_down(in_tray("LOVE"), 15.0, 15.0)
+  tab.finger_move(css("#line-2"), 100.0, 20.0)
+  tab.finger_up()
+  expect line(tab, 2) == ""
+  tab.tap("Undo clearing sentence 3")
+  expect line(tab, 2) == "THEY ARE QUITE WARM"
 }
 
 test "the arrow keys move a magnet, which keeps the focus" {

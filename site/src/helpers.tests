@@ -1,4 +1,4 @@
-import test_tabs { BrowserTab, css }
+import test_tabs { BrowserTab, css, open_blank_tab }
 
 // Taps the tray's magnets for a sentence such as "I THINK_OF YOU".
 pub fn tap_out(tab: BrowserTab, sentence: Str) {
@@ -40,3 +40,20 @@ pub fn face(tab: BrowserTab) -> Text {
 }
 
 pub fn placed(word: Str) -> Text { css(".placed", text: word) }
+
+pub fn in_tray(word: Str) -> Text { css("#tray .magnet", text: word) }
+
+// Opens the page on a touch screen, scrolled down to the tray.
+pub fn open_phone(width: Int, height: Int) -> BrowserTab {
+  tab = open_blank_tab()
+  tab.add_touch_screen()
+  tab.resize(width, height)
+  tab.visit("/")
+  scroll_to_bottom(tab)
+  tab
+}
+
+pub fn scroll_to_bottom(tab: BrowserTab) { tab.scroll_by(css(".door"), 0.0, 5000.0) }
+
+// How far down the page has been scrolled, in pixels.
+pub fn scrolled(tab: BrowserTab) -> F64 { -tab.bounding_box(css(".door")).y }
