@@ -1,5 +1,5 @@
-import test_tabs { BrowserTab, css, open_blank_tab, open_tab }
-import ./helpers { in_tray, line, open_phone, placed, scroll_to_bottom, scrolled, tap_out }
+import test_tabs { BrowserTab, css, open_blank_tab, open_tab, wait }
+import ./helpers { in_tray, line, open_phone, placed, scroll_to_bottom, scrolled, tap_out, write }
 
 with test_tabs
 
@@ -93,6 +93,29 @@ test "a swipe from the tray up to a cleared line leaves it empty, with its Undo"
   expect line(tab, 2) == ""
   tab.tap("Undo clearing sentence 3")
   expect line(tab, 2) == "THEY ARE QUITE WARM"
+}
+
+// The finger also stops for a while before it's lifted, since only a rest at the start counts.
+test "a finger that moves at once only scrolls, wherever it starts and whichever way it goes" {
+  set_time_limit(300s)
+  (right, down) = each((0.0, 120.0), (0.0, -120.0), (90.0, 0.0), (-25.0, 40.0))
+  tab = open_phone(390, 900)
+  write(tab, ["THANK YOU", "THEY ARE WARM", "I LOVE"])
+  tab.click("Clear sentence 2")
+  scroll_to_bottom(tab)
+  (desk, shown, bottom) = (tab.bounding_box(css(".desk")), tab.screen(), scrolled(tab))
+  for control in tab.bounding_boxes(css(".desk button")) {
+    x = control.x + control.width / 2.0 - desk.x
+    y = control.y + control.height / 2.0 - desk.y
+    tab.finger_down(css(".desk"), x, y)
+    tab.finger_move(css(".desk"), x + right, y + down)
+    wait(600ms)
+    expect tab.count(css(".in-hand")) == 0
+    tab.finger_up()
+    expect tab.screen() == shown
+    expect (scrolled(tab) < bottom) == (down > 0.0)
+    scroll_to_bottom(tab)
+  }
 }
 
 test "the arrow keys move a magnet, which keeps the focus" {
