@@ -165,6 +165,9 @@ What she hears, which never changes what a sentence claims:
 On the page:
 
 - A note has up to four lines. One lie spoils it, but you can post as many notes as you like.
+- A finger that moves at once only scrolls, wherever it starts, so scrolling never changes a note or
+  ends an offer of Undo. A finger lifts a magnet by resting on it, for half a second at most, and
+  the page then holds still until it's dropped. A mouse needs no rest.
 - A returned sentence stays on the note, with the reason, so that it can be mended.
 - Underlining follows the grammar alone, even if the tray can't finish the sentence.
 - When a reading ends, the letter scrolls back to the first lie and its fact, or to the fact if

@@ -30,7 +30,12 @@ claim never uses Storage except [
 ]
 
 view Page() {
-  <div class="door light" on.keydown.escape={hand.let_go()}>
+  // No finger scrolls the page while a magnet is in hand.
+  <div
+    class="door light"
+    on.keydown.escape={hand.let_go()}
+    on.touchmove={if hand.held is not none { event.prevent_default() }}
+  >
     <Masthead/>
     <main>
       <div class="evidence"><Gift/><Facts/></div>

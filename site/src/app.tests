@@ -216,6 +216,12 @@ test "the rules mention Undo" {
   expect tab.has_text(role(:dialog), "The cross clears a line, and Undo brings it back")
 }
 
+test "the rules say to hold a magnet to drag it" {
+  tab = open_tab("/")
+  tab.click("Rules")
+  expect tab.has_text(role(:dialog), "On a touch screen, hold a magnet for a moment to drag it.")
+}
+
 test "the page fits a phone, and the next present starts at its top" {
   tab = open_tab("/")
   tab.resize(360, 700)

@@ -15,9 +15,8 @@ live drag =
 
 pub live pointer = @drag.pointer
 
-pub fn press(magnet: Size, event: PointerEvent) {
-  @drag.begin(magnet, event.handle, on_handle: true)
-}
+// A mouse lifts a magnet by moving. A finger has to rest on it first, or else it's scrolling.
+pub fn press(magnet: Size, event: PointerEvent) { @drag.begin(magnet, event.handle) }
 
 fn lift(magnet: Size) {
   @held = magnet

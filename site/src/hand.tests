@@ -1,5 +1,7 @@
 import test_tabs { BrowserTab, css, open_blank_tab, open_tab, wait }
-import ./helpers { in_tray, line, open_phone, placed, scroll_to_bottom, scrolled, tap_out, write }
+import ./helpers {
+  in_tray, line, open_phone, placed, scroll_to_bottom, scrolled, spare, tap_out, write,
+}
 
 with test_tabs
 
@@ -46,23 +48,23 @@ test "a drag changes nothing if it's cancelled, dropped in place, or dropped off
   expect tab.count(css(".in-hand")) == 0
 }
 
-test "a finger can tap a magnet or drag it" {
+test "a finger can tap a magnet, or rest on it and drag it" {
   tab = open_blank_tab()
   tab.add_touch_screen()
   tab.resize(1280, 800)
   tab.visit("/")
   tab.tap(css("#tray .magnet", text: "WARM"))
   tab.finger_down(css("#tray .magnet", text: "VERY"), 15.0, 15.0)
+  wait(500ms)
   tab.finger_move(css("#line-3"), 50.0, 15.0)
   tab.finger_move(placed("WARM"), 5.0, 15.0)
   tab.finger_up()
   expect line(tab, 0) == "VERY WARM"
 }
 
-// Puts a finger on a magnet, and at once slides it this many pixels right and down.
-fn swipe(tab: BrowserTab, magnet: Str, right: F64, down: F64) {
+fn swipe_down(tab: BrowserTab, magnet: Str, distance: F64) {
   tab.finger_down(magnet, 15.0, 15.0)
-  tab.finger_move(magnet, 15.0 + right, 15.0 + down)
+  tab.finger_move(magnet, 15.0, 15.0 + distance)
   tab.finger_up()
 }
 
@@ -71,12 +73,14 @@ test "a swipe down from a magnet scrolls towards the facts, and leaves the note 
   tab = open_phone(390, 664)
   tab.click("Write sentence 3")
   tap_out(tab, "THEY ARE QUITE WARM")
-  for magnet in [placed("QUITE"), css("#spare-{helpers.spare(tab, "YOU")}")] {
+
+  // The screen ends less than 250 pixels below YOU.
+  for (magnet, distance) in [(placed("QUITE"), 250.0), (css("#spare-{spare(tab, "YOU")}"), 210.0)] {
     scroll_to_bottom(tab)
     before = scrolled(tab)
-    swipe(tab, magnet, 0.0, 250.0)
+    swipe_down(tab, magnet, distance)
     expect line(tab, 2) == "THEY ARE QUITE WARM"
-    expect scrolled(tab) < before - 200.0
+    expect before - scrolled(tab) > distance - 50.0
   }
 }
 
@@ -108,7 +112,7 @@ test "a finger that moves at once only scrolls, wherever it starts and whichever
     x = control.x + control.width / 2.0 - desk.x
     y = control.y + control.height / 2.0 - desk.y
     tab.finger_down(css(".desk"), x, y)
-    tab.finger_move(css(".desk"), x + right, y + down)
+    tab.finger_move(css(".desk"), min(x + right, desk.width), min(y + down, desk.height))
     wait(600ms)
     expect tab.count(css(".in-hand")) == 0
     tab.finger_up()
@@ -116,6 +120,74 @@ test "a finger that moves at once only scrolls, wherever it starts and whichever
     expect (scrolled(tab) < bottom) == (down > 0.0)
     scroll_to_bottom(tab)
   }
+}
+
+fn lift_with_finger(tab: BrowserTab, magnet: Str) {
+  tab.finger_down(magnet, 15.0, 15.0)
+  wait(500ms)
+}
+
+test "on a phone, the page holds still while a finger drags a magnet, and scrolls again afterwards" {
+  set_time_limit(120s)
+  tab = open_phone(390, 800)
+  tap_out(tab, "THEY ARE WARM")
+  scroll_to_bottom(tab)
+  bottom = scrolled(tab)
+  for (magnet, target, outcome) in [
+    (in_tray("QUITE"), placed("WARM"), "THEY ARE QUITE WARM"),
+    (placed("THEY"), css("#line-3"), "ARE QUITE WARM"),
+  ] {
+    lift_with_finger(tab, magnet)
+    for stop in [css("#tray p"), target] {
+      tab.finger_move(stop, 5.0, 15.0)
+      expect scrolled(tab) == bottom
+    }
+
+    tab.finger_up()
+    expect line(tab, 0) == outcome
+  }
+
+  swipe_down(tab, placed("THEY"), 100.0)
+  expect scrolled(tab) < bottom
+}
+
+test "in a phone's window, a mouse drags with no rest" {
+  tab = open_phone(390, 800)
+  tap_out(tab, "THEY ARE WARM")
+  carry(tab, in_tray("QUITE"), placed("WARM"))
+  tab.pointer_up()
+  expect line(tab, 0) == "THEY ARE QUITE WARM"
+}
+
+test "a slow tap is still a tap, though it lifts the magnet" {
+  tab = open_phone(390, 800)
+  tap_out(tab, "THEY ARE")
+  for magnet in [in_tray("WARM"), placed("THEY")] {
+    lift_with_finger(tab, magnet)
+    expect tab.count(css(".in-hand")) == 1
+    tab.finger_up()
+  }
+
+  expect line(tab, 0) == "ARE WARM"
+}
+
+test "a second finger doesn't scroll the page during a drag" {
+  tab = open_phone(390, 800)
+  bottom = scrolled(tab)
+  lift_with_finger(tab, in_tray("WARM"))
+  tab.finger_down(css(".note h2"), 5.0, 5.0, finger: 2)
+  tab.finger_move(css(".note h2"), 5.0, 200.0, finger: 2)
+  tab.finger_up(finger: 2)
+  expect scrolled(tab) == bottom
+}
+
+test "a finger's drag changes nothing if it's interrupted" {
+  tab = open_phone(390, 800)
+  tap_out(tab, "THEY ARE WARM")
+  lift_with_finger(tab, placed("ARE"))
+  tab.finger_move(css("#tray"), 50.0, 50.0)
+  tab.cancel_touch()
+  expect line(tab, 0) == "THEY ARE WARM" and tab.count(css(".in-hand")) == 0
 }
 
 test "the arrow keys move a magnet, which keeps the focus" {

@@ -50,7 +50,8 @@ view Rules() {
   <ul>
     <li>
       <b>"Write up to four lines. "</b>
-      "Each magnet can be used once. Tap one to add it or take it back, and move it by dragging or with the arrow keys."
+      "Each magnet can be used once. Tap one to add it or take it back, and move it by dragging or with the arrow keys. "
+      "On a touch screen, hold a magnet for a moment to drag it."
     </li>
     <li>
       <b>"Change your mind. "</b>

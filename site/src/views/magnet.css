@@ -11,7 +11,7 @@
   letter-spacing: 0.03em;
   white-space: nowrap;
   cursor: grab;
-  touch-action: none;
+  touch-action: manipulation;
   user-select: none;
   transition: translate 0.1s, opacity 0.15s;
 }
