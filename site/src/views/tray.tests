@@ -1,4 +1,5 @@
 // On a phone, a tap in the tray mustn't move the tray.
+import random
 import test_tabs { BrowserTab, css }
 import ../helpers { open_phone, scroll_to_bottom, spare }
 import ../presents/year { presents }
@@ -31,4 +32,45 @@ test "the tray stays put while an answer is tapped out" {
 
   helpers.post(tab, [])
   expect tab.count(css("#open-{id} .earned")) == 3
+}
+
+// Each line has room for its magnets and its claim, and the note has room for each line.
+fn expect_nothing_cut_off(tab: BrowserTab) {
+  for index in 0..4 {
+    expect_within(tab, "#line-{index} :is(button, .gloss)", "#line-{index}")
+  }
+
+  expect_within(tab, ".line", ".note")
+}
+
+fn expect_within(tab: BrowserTab, parts: Str, whole: Str) {
+  outer = tab.bounding_box(css(whole))
+  for inner in tab.bounding_boxes(css(parts)) {
+    expect outer.y <= inner.y and inner.y + inner.height <= outer.y + outer.height
+  }
+}
+
+// The last two are on their sides.
+const phones: List<(Int, Int)> = [
+  (320, 568), (360, 740), (390, 664), (430, 932), (667, 320), (844, 390),
+]
+
+test "no tap in any tray moves it, however the note grows or shrinks, and every tap counts" {
+  set_time_limit(300s)
+  round = each(0..presents.size)
+  (width, height) = phones[round % phones.size]
+  tab = open_on_phone(presents[round].id, width, height)
+
+  // At the very bottom, the browser itself makes up for a note that shrinks.
+  if round % 2 == 0 { tab.scroll_by(css(".door"), 0.0, -30.0) }
+
+  var magnets = List.filled_by(presents[round].tray.size, at => at), order = random.new(round)
+  order.shuffle(edit magnets)
+  for magnet in magnets {
+    if order.below(4) == 0 { tap_steadily(tab, "Next sentence") }
+    tap_steadily(tab, css("#spare-{magnet}"))
+  }
+
+  expect tab.count(css(".placed")) == magnets.size
+  expect_nothing_cut_off(tab)
 }
