@@ -168,6 +168,8 @@ On the page:
 - A finger that moves at once only scrolls, wherever it starts, so scrolling never changes a note or
   ends an offer of Undo. A finger lifts a magnet by resting on it, for half a second at most, and
   the page then holds still until it's dropped. A mouse needs no rest.
+- A tap in the tray leaves the tray where it is on the screen. If the note grows or shrinks, the
+  page scrolls by as much, where it has room to, and no line or claim is cut short.
 - A returned sentence stays on the note, with the reason, so that it can be mended.
 - Underlining follows the grammar alone, even if the tray can't finish the sentence.
 - When a reading ends, the letter scrolls back to the first lie and its fact, or to the fact if

@@ -1,3 +1,4 @@
+import browser
 import ../game
 import ../hand
 import ../rules/grammar { fits_so_far }
@@ -17,11 +18,26 @@ pub view Tray() {
         class.fits={@fitting[at] and not is_used}
         aria-disabled={is_used}
         class.lifted={hand.held == at}
-        on.click={game.pick(at)}
+        on.click={await staying_put(() => game.pick(at))}
         on.pointerdown={if not is_used { hand.press(at, event) }}
       />
     }
-    <button type="button" class="next" on.click={game.next_line()}>"Next sentence"</button>
+    <button type="button" class="next" on.click={await staying_put(() => game.next_line())}>
+      "Next sentence"
+    </button>
     <p>"Underlined words could come next."</p>
   </section>
+}
+
+// A change can make the note taller or shorter. The page then scrolls by as much, before it's next
+// shown, so that the tray doesn't move from under a finger.
+fn staying_put(change: fn()) {
+  before = top_of_tray()
+  change()
+  await next_draw()
+  window.scroll_by(top: top_of_tray() - before, behavior: :instant)
+}
+
+fn top_of_tray() -> F64 {
+  document.element("section#tray").get_bounding_client_rect().y
 }

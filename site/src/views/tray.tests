@@ -50,9 +50,10 @@ fn expect_within(tab: BrowserTab, parts: Str, whole: Str) {
   }
 }
 
-// The last two are on their sides.
+// There's one for each present, and two are on their sides.
 const phones: List<(Int, Int)> = [
-  (320, 568), (360, 740), (390, 664), (430, 932), (667, 320), (844, 390),
+  (320, 568), (360, 740), (390, 664), (430, 932),
+  (667, 320), (844, 390), (375, 667), (320, 640),
 ]
 
 test "no tap in any tray moves it, however the note grows or shrinks, and every tap counts" {
@@ -61,8 +62,11 @@ test "no tap in any tray moves it, however the note grows or shrinks, and every 
   (width, height) = phones[round % phones.size]
   tab = open_on_phone(presents[round].id, width, height)
 
-  // At the very bottom, the browser itself makes up for a note that shrinks.
-  if round % 2 == 0 { tab.scroll_by(css(".door"), 0.0, -30.0) }
+  // Every magnet has to be in sight, or `tap` would scroll to it. Half the rounds stop short of the
+  // page's end, where the browser itself makes up for a note that shrinks.
+  tray = tab.bounding_box(css("#tray"))
+  margin = if round % 2 == 0 { -18.0 } else { 13.0 }
+  tab.scroll_by(css(".door"), 0.0, tray.y + tray.height + margin - F64(height))
 
   var magnets = List.filled_by(presents[round].tray.size, at => at), order = random.new(round)
   order.shuffle(edit magnets)
