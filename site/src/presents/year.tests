@@ -1,7 +1,7 @@
 import ../rules/board { Board }
 import ../rules/review { Review }
 import ../rules/verdict { judge }
-import ../rules/wording { strict_reading }
+import ../rules/wording { strict_reading, trouble }
 import ../rules/words { spell }
 
 // What a truthful sentence is shown to claim.
@@ -24,6 +24,12 @@ fn fact_against(present: Present, text: Str) -> Int? {
 
 fn is_returned(present: Present, text: Str) -> Bool {
   posted(present, [text]).lines[0].verdict is :returned(_)
+}
+
+// Why a line is returned, as the page puts it.
+fn reason(present: Present, text: Str) -> Text? {
+  :returned(problem) = posted(present, [text]).lines[0].verdict else return none
+  trouble(problem, spell(text))
 }
 
 // What each line of a truthful note scores.
@@ -187,6 +193,31 @@ test "a joined line names the first fact that either half contradicts, unless on
   expect fact_against(socks.parcel, "THEY ARE WARM AND I LOVE THE SOCKS") == 3
   expect fact_against(socks.parcel, "I LOVE THE SOCKS AND THEY ARE LOVELY") == 1
   expect is_returned(socks.parcel, "I LOVE THE SOCKS AND YOU")
+}
+
+test "wearing or thinking of SUCH SOCKS is returned, since they may not be hers" {
+  text = each(
+    "I WEAR SUCH SOCKS",
+    "I NEVER WEAR SUCH SOCKS",
+    "I THINK_OF SUCH SOCKS",
+    "I THINK_OF YOU WHENEVER I WEAR SUCH SOCKS",
+    "I LOVE YOU AND I WEAR SUCH SOCKS",
+  )
+  why = reason(more_socks.parcel, text) else ""
+  expect why.starts_with("She can’t tell whether SUCH means hers.")
+}
+
+test "a line that's returned for its SUCH costs nothing" {
+  review = posted(more_socks.parcel, ["I WEAR SUCH SOCKS", "I LOVE YOU DEARLY"])
+  expect review.score() == 9 and review.outcome(more_socks.parcel.par).hearts == 1
+}
+
+test "SUCH is read in the past tense, with a feeling and with thanks" {
+  expect fact_against(more_socks.parcel, "I HAVE NEVER SEEN SUCH SOCKS") == 2
+  expect fact_against(more_socks.parcel, "I LOVE SUCH SOCKS") == 3
+  expect points(socks.parcel, ["THANK YOU FOR SUCH WARM SOCKS"]) == [5]
+  expect fact_against(more_socks.parcel, "I WEAR THEM") == 3
+  expect points(more_socks.parcel, ["I THINK_OF YOU WHENEVER I WEAR THEM"]) == [7]
 }
 
 test "each present's tempting lies are caught by the fact that a reader would point to" {
