@@ -200,6 +200,19 @@ test "only thanks are shown to claim nothing beyond their adjectives" {
   }
 }
 
+// Otherwise a fact about her present could make a lie of what's done with some other one.
+test "nothing that's done with SUCH things is claimed of hers" {
+  set_time_limit(300s)
+  present = presents[each(0..presents.size)]
+  if not present.tray.has(:particle(:such)) { return }
+  for words in all_sentences(present.tray, present.gift) {
+    at = words.find(:particle(:such)) else continue
+    some(:verb(verb, _)) = words[..at].last() else continue
+    if verb is :like | :love | :hate | :thank { continue }
+    expect strict_reading(parse(words, present.gift)).contains(" else like ")
+  }
+}
+
 test "just the generalities are shown as such, and none has a word that it mustn't" {
   set_time_limit(300s)
   present = presents[each(0..presents.size)]

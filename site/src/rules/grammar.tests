@@ -1,3 +1,4 @@
+import ./wording { trouble }
 import ./words { spell, write_out }
 
 fn read_socks(text: Str) -> Sentence { parse(spell(text), :socks) }
@@ -8,6 +9,65 @@ test "SUCH turns a question about the socks into one about socks like them" {
   expect read_socks("I HAVE NEVER SEEN SUCH SOCKS").remark
     == :deed(Deed { ..never_seen, tense: :precedent })
   expect read_socks("I LOVE SUCH SOCKS") == read_socks("I LOVE THE SOCKS")
+}
+
+// Why a line can't be read, or nothing if it can.
+fn objection(text: Str) -> Text {
+  _ = parse_line(spell(text), :socks) catch problem { return trouble(problem, spell(text)) }
+  ""
+}
+
+fn is_unclear_whose(text: Str) -> Bool {
+  objection(text).starts_with("She can’t tell whether SUCH means hers.")
+}
+
+fn magnet_for(verb: Verb, form: Form) -> Text { Word.verb(verb, form).text().replace(" ", "_") }
+
+test "outside the past tense, an object with SUCH is hers after a feeling or THANK, or is returned" {
+  (start, form): (Str, Form) = each(
+    ("I", Form.base),
+    ("I NEVER", Form.base),
+    ("I DO NOT", Form.base),
+    ("I WILL ALWAYS", Form.base),
+    ("I CANNOT", Form.base),
+    ("NOBODY", Form.third_person),
+    ("SUCH SOCKS OFTEN", Form.base),
+  )
+  for verb in Verb.all {
+    for sort in ["SOCKS", "VERY WARM SOCKS"] {
+      clause = "{start} {magnet_for(verb, form)}"
+      if verb is :like | :love | :hate | :thank {
+        expect read_socks("{clause} SUCH {sort}") == read_socks("{clause} THE {sort}")
+      } else {
+        expect objection("{clause} THE {sort}") == "" and is_unclear_whose("{clause} SUCH {sort}")
+        expect not fits_so_far(spell("{clause} SUCH"), :socks)
+      }
+    }
+  }
+}
+
+test "in the past tense, every verb takes SUCH to mean others" {
+  for verb in Verb.all {
+    sentence = read_socks("I HAVE {magnet_for(verb, :participle)} SUCH SOCKS")
+    expect sentence.remark is (:deed(deed) | :thanks(deed, _)) and deed.tense == :precedent
+  }
+}
+
+test "a WHENEVER clause takes no SUCH, whatever the rest of the sentence does" {
+  clause = "WHENEVER I {each("WEAR", "TASTE", "PLAY", "READ")} SUCH SOCKS"
+  rest = each("I LOVE YOU", "THEY ARE WARM", "I HAVE SEEN SUCH SOCKS")
+  expect is_unclear_whose("{rest} {clause}") and is_unclear_whose("{clause} {rest}")
+}
+
+test "SUCH means hers in a subject, in a rival and after FOR" {
+  text = each(
+    "SUCH SOCKS ARE WARM",
+    "SUCH SOCKS WEAR YOU",
+    "YOUR HAT IS AS WARM AS SUCH SOCKS",
+    "I LIKE YOUR HAT MORE THAN SUCH SOCKS",
+    "I WILL THANK YOU FOR SUCH WARM SOCKS",
+  )
+  expect read_socks(text) == read_socks(text.replace("SUCH", "THE"))
 }
 
 test "every adjective is kept, wherever it stands" {
