@@ -42,6 +42,18 @@ as in I LOVE WARM SOCKS.
 - She hears the feeling as if it were about hers, under the same subject. But it's worth one point
   at most either way and is never tripled, as her reading says. Those adjectives score nothing.
 
+**SUCH.** In the past tense, a verb's object with SUCH means others like hers, as in I HAVE SEEN SUCH
+SOCKS. Outside the past tense, only LIKE, LOVE, HATE and THANK (with its FOR) take an object with
+SUCH, and then it means hers. With any other verb, also after WHENEVER, the line is returned, and she
+says that she can't tell whether SUCH means hers. In a subject, after FOR, or after THAN or AS, it
+means hers in any tense.
+
+**Words with two readings.** She always takes these one way, and judges the line on that:
+
+- IT, THEY and THEM always mean the present.
+- I LIKE IT MORE THAN YOU means "more than you do".
+- In a list of adjectives, NOT covers only the next one.
+
 **Two sentences on a line.** Every tray has one AND, which may join two sentences that she can each
 read. They're judged and scored as on separate lines, and the page shows both. But:
 

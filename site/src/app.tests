@@ -210,6 +210,33 @@ test "the rules explain AND and generalities, and that ALWAYS claims no more of 
   }
 }
 
+test "the rules say how she reads SUCH, IT, THAN YOU and NOT" {
+  tab = open_tab("/")
+  tab.click("Rules")
+  for rule in [
+    "Outside the past tense, only LIKE, LOVE, HATE and THANK (with its FOR) take an object with SUCH",
+    "IT, THEY and THEM always mean the present.",
+    "I LIKE IT MORE THAN YOU means “more than you do”.",
+    "In a list of adjectives, NOT covers only the next one.",
+  ] {
+    expect tab.has_text(role(:dialog), rule)
+  }
+}
+
+test "the note and the letter both say that she can't tell whose SUCH SOCKS are" {
+  tab = open_tab("/")
+  tab.click(css("#open-more-socks"))
+  tap_out(tab, "I WEAR")
+  expect tab.texts(css(".fits")) == ["YOU", "YOU", "THEM", "THEM", "THE", "YOUR"]
+  write(tab, ["SUCH SOCKS"])
+  why = "She can’t tell whether SUCH means hers. Only LIKE, LOVE, HATE, THANK or a past tense can take it."
+  expect tab.texts(css("#line-0 .gloss")) == [why]
+  post(tab, ["I LOVE YOU DEARLY"])
+  expect tab.texts(css(".stamp")) == ["Returned", "+9"]
+  expect tab.texts(css("#marked-0 .remark")) == ["{why} There’s no penalty."]
+  expect tab.count(css("#open-more-socks .earned")) == 1
+}
+
 test "the rules mention Undo" {
   tab = open_tab("/")
   tab.click("Rules")

@@ -76,9 +76,9 @@ const settled: List<Settled> = [
     id: "more-socks",
     tray: spell("I I I YOU YOU THEY THEM THEM SOCKS HAT MOTHS ARE HAVE LOVE LOVE SEEN WEAR")
       + spell("THINK_OF LOVELY NEVER QUITE VERY DEARLY THE YOUR SUCH AS AS WHENEVER"),
-    counts: [2276, 3636, 4, 32, 3],
-    digest: "33fddb05005e0f8a",
-    reading_digest: "9510be0fdc5042f3",
+    counts: [1878, 2864, 4, 31, 3],
+    digest: "cdf691ddd39fb821",
+    reading_digest: "9d51c4d20fe571d1",
   },
 ]
 

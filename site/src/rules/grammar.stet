@@ -11,6 +11,7 @@
 //   sort      = [[degree] adjective]… (SOCKS | CAKE | PERFUME | POEMS | BAGPIPES | SINGING)
 //
 // A sentence with a sort is a generality, and takes no denial, ALWAYS, comparison or WHENEVER.
+// Outside the past tense, only LIKE, LOVE, HATE and THANK take an object with SUCH.
 //
 // These other wordings give just the Sentence that the usual one does:
 //
@@ -196,6 +197,7 @@ fn read_deed(
   reader.advance()
 
   is_perfect = is_past or tense == :perfect
+  if not is_perfect { refuse_unclear_such(reader, verb) }
   read_object(edit reader, Opening {
     who: subject.thing,
     tense: if not is_perfect { tense } else if reader.sees(:such) { :precedent } else { :perfect },
@@ -204,6 +206,11 @@ fn read_deed(
     is_dearly,
     has_room_for_habit: frequency == :unstated and has_subject and not is_quite,
   })
+}
+
+// I WEAR SUCH SOCKS could be about hers or about others, and a fact may rule out only the first.
+fn refuse_unclear_such(reader: Reader, verb: Verb) {
+  if reader.sees(:such) and not verb.is_feeling() and verb != :thank { fail reader.stuck(:whose) }
 }
 
 // A deed, as far as its verb. `has_room_for_habit` says that OFTEN or ALWAYS could have been in it.
@@ -306,6 +313,7 @@ fn read_condition(edit reader: Reader) -> Deed? {
   if verb.spelling(form) != verb.base { fail reader.stuck(:other_form) }
   reader.advance()
 
+  refuse_unclear_such(reader, verb)
   thing = reader.object()
   if thing != reader.gift { fail Unreadable { at: reader.at - 1, need: :gift } }
   Deed { who: :me, verb, thing }

@@ -26,6 +26,7 @@ pub table Need | text: Str {
   sentence     | "another sentence"
   continuation | "a describing word or another sentence"
   scope        | "AND or WHENEVER, but not both"
+  whose        | "LIKE, LOVE, HATE, THANK or a past tense"
 }
 
 // `at` is the position of the first word that doesn't fit, or the line's size if it ended too soon.

@@ -160,6 +160,10 @@ pub fn trouble(problem: Unreadable, words: [Word]) -> Text {
     return "She can’t tell how much WHENEVER covers. A line can have {problem.need.text}."
   }
 
+  if problem.need == :whose {
+    return "She can’t tell whether SUCH means hers. Only {problem.need.text} can take it."
+  }
+
   place = if problem.at == 0 { "To begin with" } else { "After {words[problem.at - 1].text()}" }
   "{place}, she expects {problem.need.text}."
 }

@@ -71,6 +71,18 @@ view Rules() {
       "QUITE WARM claims more than WARM, and VERY WARM more still. OFTEN and ALWAYS claim more about what you do, but not about what you feel."
     </li>
     <li>
+      <b>"Take care with SUCH. "</b>
+      "In the past tense, as in I HAVE SEEN SUCH SOCKS, it means others like hers. "
+      "Outside the past tense, only LIKE, LOVE, HATE and THANK (with its FOR) take an object with SUCH, and then it means hers. "
+      "With any other verb, also after WHENEVER, she can’t tell whether it means hers, and returns the line."
+    </li>
+    <li>
+      <b>"Know how she reads. "</b>
+      "IT, THEY and THEM always mean the present. "
+      "I LIKE IT MORE THAN YOU means “more than you do”. "
+      "In a list of adjectives, NOT covers only the next one."
+    </li>
+    <li>
       <b>"Speak in general. "</b>
       "LIKE, LOVE or HATE can take SOCKS, CAKE, PERFUME, POEMS, BAGPIPES or SINGING without THE, YOUR or SUCH. "
       "I LOVE WARM SOCKS claims nothing about hers, but it’s worth one point at most either way, and is never tripled. "
