@@ -220,6 +220,18 @@ test "SUCH is read in the past tense, with a feeling and with thanks" {
   expect points(more_socks.parcel, ["I THINK_OF YOU WHENEVER I WEAR THEM"]) == [7]
 }
 
+test "she says why the bagpipes' hint doesn't work on thanks or a comparison" {
+  (text, why) = each(
+    ("THANK YOU", "WHENEVER can’t go with THANK."),
+    ("THEY ARE AS TUNEFUL AS YOUR SINGING", "WHENEVER can’t go with a comparison."),
+    ("I LOVE THEM AS MUCH AS YOUR SINGING", "WHENEVER can’t go with a comparison."),
+  )
+  expect reason(bagpipes.parcel, "{text} WHENEVER I PLAY THEM") == why
+  expect reason(bagpipes.parcel, "WHENEVER I PLAY THEM {text}") == why
+}
+
+expect points(bagpipes.parcel, ["THEY ARE TUNEFUL WHENEVER I PLAY THEM"]) == [9]
+
 test "each present's tempting lies are caught by the fact that a reader would point to" {
   lies: List<List<(Text, Int)>> = [
     [
