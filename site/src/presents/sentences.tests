@@ -1,12 +1,12 @@
 // Goes through every sentence that each tray can make.
 import ../rules/facts { Bound, Fact, Statement, at_least, at_most }
-import ../rules/grammar { parse }
+import ../rules/grammar { parse, parse_line }
 import ../rules/impressions { impressions }
 import ../rules/meaning { statements }
 import ../rules/present { Present }
 import ../rules/review { Award, Review }
 import ../rules/sentence { Remark, Sentence }
-import ../rules/wording { strict_reading }
+import ../rules/wording { strict_reading, trouble }
 import ../rules/words { Verb, Word, spell, write_out }
 import ./helpers { all_sentences, bears_out, general_object, narrowed, nothing_known }
 import ./player { understood }
@@ -210,6 +210,33 @@ test "nothing that's done with SUCH things is claimed of hers" {
     some(:verb(verb, _)) = words[..at].last() else continue
     if verb is :like | :love | :hate | :thank { continue }
     expect strict_reading(parse(words, present.gift)).contains(" else like ")
+  }
+}
+
+// What she has to say about adding WHENEVER to a sentence, if anything. This goes by the magnets
+// alone.
+fn obstacle_to_whenever(words: [Word]) -> Str? {
+  if words.has(:particle(:and)) { return "how much WHENEVER covers" }
+  if general_object(words) is not none { return "a generality" }
+  if words.any(word => word is :verb(:thank, _)) { return "WHENEVER can’t go with THANK" }
+  is_comparison = words.any(word => word is :particle(:more | :as))
+  if is_comparison { "WHENEVER can’t go with a comparison" } else { none }
+}
+
+test "a sentence takes WHENEVER first or last, or else she names what it can't go with" {
+  set_time_limit(300s)
+  present = presents[each(0..presents.size)]
+  clause = spell("WHENEVER I PLAY THEM")
+  for words in all_sentences(present.tray.filter(word => word != clause[0]), present.gift) {
+    obstacle = obstacle_to_whenever(words)
+    for whole in [words + clause, clause + words] {
+      _ = parse_line(whole, present.gift) catch problem {
+        expect obstacle is some(named) and trouble(problem, whole).contains(named)
+        continue
+      }
+
+      expect (whole, obstacle) == (whole, none)
+    }
   }
 }
 
