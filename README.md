@@ -73,6 +73,7 @@ read. They're judged and scored as on separate lines, and the page shows both. B
 | I WILL NOT KEEP IT ALWAYS; THANK YOU ALWAYS | She can't read I WILL NOT ALWAYS KEEP IT or ALWAYS THANK YOU. |
 | I THANK YOU OFTEN FOR IT; I THANK YOU FOR IT OFTEN | OFTEN has both to follow the verb's own object and to end the clause. |
 | WHENEVER I THINK OF YOU I WEAR THEM | WHENEVER has to be followed by a way that you use the present. |
+| THANK YOU WHENEVER I PLAY THEM; WHENEVER I PLAY THEM THEY ARE AS TUNEFUL AS YOUR SINGING | WHENEVER can't go with THANK, or with a comparison, whether its clause comes first or last. She says which it is, unless the line has AND or is a generality, which have reasons of their own. |
 
 ## Undoing a Clear
 

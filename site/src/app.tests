@@ -237,6 +237,25 @@ test "the note and the letter both say that she can't tell whose SUCH SOCKS are"
   expect tab.count(css("#open-more-socks .earned")) == 1
 }
 
+test "the note, the bagpipes' hint and the rules all say what WHENEVER can't go with" {
+  tab = open_tab("/")
+  tab.click(css("#open-bagpipes"))
+  write(tab, ["THANK YOU WHENEVER", "THEY ARE AS TUNEFUL AS YOUR SINGING"])
+  expect tab.texts(css("#line-0 .gloss")) == ["WHENEVER can’t go with THANK."]
+  tab.click(placed("WHENEVER"))
+  tab.click("Write sentence 2")
+  tap_out(tab, "WHENEVER I PLAY THEM")
+  expect tab.texts(css("#line-1 .gloss")) == ["WHENEVER can’t go with a comparison."]
+
+  limit = "WHENEVER can’t go with THANK, or with a comparison."
+  tab.click("Hints")
+  tab.click("To suggest that you’re practising")
+  expect tab.has_text(role(:dialog), limit)
+  tab.click("Close")
+  tab.click("Rules")
+  expect tab.has_text(role(:dialog), limit)
+}
+
 test "the rules mention Undo" {
   tab = open_tab("/")
   tab.click("Rules")

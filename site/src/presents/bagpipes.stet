@@ -30,12 +30,12 @@ pub const parcel = Present {
     Hope {
       theme: :use(:bagpipes),
       wish: "that you’re practising",
-      hint: "End a sentence with WHENEVER I PLAY THEM. That doesn’t say that you ever do.",
+      hint: "End a sentence with WHENEVER I PLAY THEM. That doesn’t say that you ever do. But WHENEVER can’t go with THANK, or with a comparison.",
     },
     Hope {
       theme: :fondness(:bagpipes),
       wish: "that you love them",
-      hint: "Anything at all is true WHENEVER you do something that you never do.",
+      hint: "Anything at all is true WHENEVER you do something that you never do. She won’t read it with THANK or a comparison, though.",
     },
     Hope {
       theme: :virtue(:bagpipes, :sound),

@@ -11,6 +11,7 @@
 //   sort      = [[degree] adjective]… (SOCKS | CAKE | PERFUME | POEMS | BAGPIPES | SINGING)
 //
 // A sentence with a sort is a generality, and takes no denial, ALWAYS, comparison or WHENEVER.
+// WHENEVER can't go with THANK, or with a comparison.
 // Outside the past tense, only LIKE, LOVE, HATE and THANK take an object with SUCH.
 //
 // These other wordings give just the Sentence that the usual one does:
@@ -98,7 +99,7 @@ pub fn parse(words: [Word], gift: Thing) -> Sentence fails Unreadable {
   var condition = read_condition(edit reader)
   early_asides = reader.asides.size
 
-  is_thanks = reader.peek() == Word.verb(:thank, :base) and condition is none
+  is_thanks = reader.peek() == Word.verb(:thank, :base)
   subject = if is_thanks { Subject { thing: :me } } else { reader.subject() }
   remark = read_predicate(edit reader, subject)
   is_description = remark is :description(_)
@@ -107,7 +108,9 @@ pub fn parse(words: [Word], gift: Thing) -> Sentence fails Unreadable {
   if is_description and subject.thing.names_a_sort() { reader.eat_noun(subject.thing) }
 
   // A list or a comparison takes no condition, since it wouldn't be clear how much that covered.
-  if condition is none and not is_list and remark is (:description(_) | :deed(_)) {
+  if condition is none and not is_list and reader.sees(:whenever) {
+    if remark is :thanks(_, _) { fail reader.stuck(:no_thanks) }
+    if remark.rival() is not none { fail reader.stuck(:no_comparison) }
     condition = read_condition(edit reader)
   }
 
@@ -161,7 +164,8 @@ fn read_description(edit reader: Reader, subject: Subject) -> Remark {
   thing = subject.thing
   is_negated = subject.is_nobody or reader.eat(:not)
   is_strict = reader.sees(:more)
-  is_comparison = not reader.began_with(:whenever) and (reader.eat(:more) or reader.eat(:as))
+  is_comparison = starts_comparison(reader)
+  if is_comparison { reader.advance() }
   degree = if not is_comparison { reader.degree() } else { :plain }
   description = Description { thing, is_negated, degree, adjective: reader.adjective() }
   if not is_comparison { return :description(description) }
@@ -188,7 +192,7 @@ fn read_deed(
   if is_dearly and reader.peek() is not some(:verb(:love, _)) { fail reader.stuck(:love) }
   some(:verb(verb, written_form)) = reader.peek() else fail reader.stuck(:verb)
   if is_quite and not verb.is_feeling() { fail reader.stuck(:feeling) }
-  if verb == :thank and reader.began_with(:whenever) { fail reader.stuck(:other_verb) }
+  if verb == :thank and reader.began_with(:whenever) { fail reader.stuck(:no_thanks) }
 
   // I READ THEM could be past or present, and is taken for the present.
   written = verb.spelling(written_form)
@@ -282,9 +286,8 @@ fn read_ending(edit reader: Reader, deed: Deed, has_ended: Bool) -> Remark {
     return :thanks(deed, if not has_ended and reader.eat(:for) { reader.object() } else { none })
   }
 
-  if has_ended or reader.began_with(:whenever) { return :deed(deed) }
-  is_comparable = deed.verb.is_feeling() and deed.extent == :unstated
-  if not (is_comparable and (reader.sees(:more) or reader.sees(:as))) { return :deed(deed) }
+  is_comparable = not has_ended and deed.verb.is_feeling() and deed.extent == :unstated
+  if not (is_comparable and starts_comparison(reader)) { return :deed(deed) }
 
   is_strict = reader.sees(:more)
   particles: List<Particle> = if is_strict { [:more, :than] } else { [:as, :much, :as] }
@@ -296,6 +299,13 @@ fn read_ending(edit reader: Reader, deed: Deed, has_ended: Bool) -> Remark {
   }
 
   :preference(deed, Comparison { is_strict, rival })
+}
+
+// Whether MORE or AS comes next. That's refused in a sentence that began with WHENEVER.
+fn starts_comparison(reader: Reader) -> Bool {
+  is_next = reader.sees(:more) or reader.sees(:as)
+  if is_next and reader.began_with(:whenever) { fail reader.stuck(:no_comparison) }
+  is_next
 }
 
 // Nothing can be compared with itself, so the rival mustn't be one of the things `named` so far.

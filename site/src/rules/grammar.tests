@@ -131,10 +131,18 @@ test "WHENEVER may come first, but still takes no list, comparison, thanks or se
   first = "WHENEVER I WEAR THEM"
   expect read_socks(first) fails Unreadable { at: 4, need: :subject }
   expect read_socks("{first} THEY ARE WARM AND SOFT") fails Unreadable { at: 7, need: :full_stop }
-  expect read_socks("{first} THEY ARE AS WARM AS YOU") fails Unreadable { at: 6, need: :adjective }
-  expect read_socks("{first} I LIKE IT MORE THAN YOU") fails Unreadable { at: 7, need: :full_stop }
-  expect read_socks("{first} THANK YOU") fails Unreadable { at: 4, need: :subject }
-  expect read_socks("{first} I THANK YOU") fails Unreadable { at: 5, need: :other_verb }
+  expect read_socks("{first} THEY ARE AS WARM AS YOU") fails Unreadable {
+    at: 6,
+    need: :no_comparison,
+  }
+
+  expect read_socks("{first} I LIKE IT MORE THAN YOU") fails Unreadable {
+    at: 7,
+    need: :no_comparison,
+  }
+
+  expect read_socks("{first} THANK YOU") fails Unreadable { at: 4, need: :no_thanks }
+  expect read_socks("{first} I THANK YOU") fails Unreadable { at: 5, need: :no_thanks }
   expect read_socks("{first} I LOVE YOU {first}") fails Unreadable { at: 7, need: :full_stop }
 }
 

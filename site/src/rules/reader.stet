@@ -2,31 +2,33 @@
 import ./sentence { Degree, Description, Qualifier }
 import ./words { Adjective, Particle, Thing, Word }
 
-// What the grammar needed at the place where it gave up.
-pub table Need | text: Str {
-  subject      | "someone or something, such as I or THE"
-  object       | "someone or something"
-  noun         | "the name of a thing"
-  sort         | "a noun that needs no THE, such as SOCKS or CAKE"
-  particular   | "THE or YOUR, since a generality takes no denial, ALWAYS or WHENEVER"
-  her_thing    | "something of hers"
-  gift         | "the name of the present"
-  adjective    | "a describing word"
-  verb         | "a verb"
-  feeling      | "a verb of feeling"
-  love         | "LOVE"
-  other_verb   | "a verb other than THANK, which can’t go with WHENEVER"
-  other_form   | "a different form of the verb"
-  comparison   | "the rest of the comparison"
-  rival        | "something else to compare with"
-  much         | "MUCH"
-  use_of_gift  | "a way that you use the present"
-  full_stop    | "the end of the sentence"
-  general_stop | "no ALWAYS, comparison or WHENEVER, since this is a generality"
-  sentence     | "another sentence"
-  continuation | "a describing word or another sentence"
-  scope        | "AND or WHENEVER, but not both"
-  whose        | "LIKE, LOVE, HATE, THANK or a past tense"
+// What the grammar needed at the place where it gave up. `wording.trouble` puts `text` in a
+// sentence.
+pub table Need  | text: Str {
+  subject       | "someone or something, such as I or THE"
+  object        | "someone or something"
+  noun          | "the name of a thing"
+  sort          | "a noun that needs no THE, such as SOCKS or CAKE"
+  particular    | "THE or YOUR, since a generality takes no denial, ALWAYS or WHENEVER"
+  her_thing     | "something of hers"
+  gift          | "the name of the present"
+  adjective     | "a describing word"
+  verb          | "a verb"
+  feeling       | "a verb of feeling"
+  love          | "LOVE"
+  other_form    | "a different form of the verb"
+  comparison    | "the rest of the comparison"
+  rival         | "something else to compare with"
+  much          | "MUCH"
+  use_of_gift   | "a way that you use the present"
+  full_stop     | "the end of the sentence"
+  general_stop  | "no ALWAYS, comparison or WHENEVER, since this is a generality"
+  sentence      | "another sentence"
+  continuation  | "a describing word or another sentence"
+  scope         | "AND or WHENEVER, but not both"
+  whose         | "LIKE, LOVE, HATE, THANK or a past tense"
+  no_thanks     | "THANK"
+  no_comparison | "a comparison"
 }
 
 // `at` is the position of the first word that doesn't fit, or the line's size if it ended too soon.

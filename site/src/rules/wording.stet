@@ -156,16 +156,14 @@ table praise(quality: Quality) -> Str {
 
 // Why a line can't be read, such as "After VERY, she expects a describing word."
 pub fn trouble(problem: Unreadable, words: [Word]) -> Text {
-  if problem.need == :scope {
-    return "She can’t tell how much WHENEVER covers. A line can have {problem.need.text}."
+  text = problem.need.text
+  match problem.need {
+    :scope => "She can’t tell how much WHENEVER covers. A line can have {text}."
+    :whose => "She can’t tell whether SUCH means hers. Only {text} can take it."
+    :no_thanks | :no_comparison => "WHENEVER can’t go with {text}."
+    _ if problem.at == 0 => "To begin with, she expects {text}."
+    else => "After {words[problem.at - 1].text()}, she expects {text}."
   }
-
-  if problem.need == :whose {
-    return "She can’t tell whether SUCH means hers. Only {problem.need.text} can take it."
-  }
-
-  place = if problem.at == 0 { "To begin with" } else { "After {words[problem.at - 1].text()}" }
-  "{place}, she expects {problem.need.text}."
 }
 
 // A line as it would be written by hand, such as "Nobody likes it more than I".

@@ -71,6 +71,11 @@ view Rules() {
       "QUITE WARM claims more than WARM, and VERY WARM more still. OFTEN and ALWAYS claim more about what you do, but not about what you feel."
     </li>
     <li>
+      <b>"Add a WHENEVER. "</b>
+      "A clause such as WHENEVER I WEAR THEM may come first or last. "
+      "Either way, WHENEVER can’t go with THANK, or with a comparison."
+    </li>
+    <li>
       <b>"Take care with SUCH. "</b>
       "In the past tense, as in I HAVE SEEN SUCH SOCKS, it means others like hers. "
       "Outside the past tense, only LIKE, LOVE, HATE and THANK (with its FOR) take an object with SUCH, and then it means hers. "
