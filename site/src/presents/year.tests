@@ -232,6 +232,18 @@ test "she says why the bagpipes' hint doesn't work on thanks or a comparison" {
 
 expect points(bagpipes.parcel, ["THEY ARE TUNEFUL WHENEVER I PLAY THEM"]) == [9]
 
+test "wearing the clown scores nothing either way, though it still claims what it says" {
+  for adverb in ["ALWAYS", "NEVER"] {
+    text = "I WILL {adverb} WEAR THE CLOWN"
+    expect points(cardigan.parcel, [text, "THANK YOU"]) == [0, 1]
+    expect claimed(cardigan.parcel, text) == "you will {adverb.lower_ascii()} wear the clown"
+  }
+
+  expect points(cardigan.parcel, ["I WILL ALWAYS WEAR YOUR HAT"]) == [0]
+  expect points(cardigan.parcel, ["I WILL NEVER WEAR IT"]) == [-2]
+  expect points(cardigan.parcel, ["I WILL ALWAYS KEEP THE CLOWN"]) == [3]
+}
+
 test "each present's tempting lies are caught by the fact that a reader would point to" {
   lies: List<List<(Text, Int)>> = [
     [
