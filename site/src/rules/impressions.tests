@@ -90,6 +90,35 @@ test "one sentence can make several impressions" {
     == [(:popularity(:socks), 2), (:virtue(:socks, :warmth), 1), (:use(:socks), 2)]
 }
 
+// Each present, and all the ways to use it.
+const ways_to_use: List<(Thing, List<Verb>)> = [
+  (:socks, [:wear]),
+  (:cake, [:taste, :finish]),
+  (:clown, []),
+  (:cardigan, [:wear]),
+  (:perfume, [:wear]),
+  (:poems, [:read, :stop_reading, :finish]),
+  (:bagpipes, [:play]),
+]
+
+test "using a present counts, for or against, just when that's a way to use it" {
+  expect ways_to_use.map(((thing, _)) => thing) == Thing.all.filter(thing => thing.role == :gift)
+  (gift, ways) = ways_to_use[each(0..ways_to_use.size)]
+  for verb in [Verb.wear, :taste, :finish, :play, :read, :stop_reading] {
+    deed = "{verb.name} the {gift.name}".upper_ascii()
+    for start in ["I", "I NEVER", "I CANNOT", "I WILL ALWAYS", "THE DOG WILL", "NOBODY WILL"] {
+      // It makes no difference which present the note is about.
+      for about in [gift, :cardigan] {
+        expect (deed, heard("{start} {deed}", about).is_empty()) == (deed, not ways.has(verb))
+      }
+    }
+
+    if verb is :finish | :stop_reading { continue }
+    expect (deed, heard("THE DOG IS KIND WHENEVER I {deed}", gift).is_empty())
+      == (deed, not ways.has(verb))
+  }
+}
+
 test "nonsense makes no impression" {
   expect heard("THE SOCKS ARE KIND") == []
   expect heard("YOU ARE TUNEFUL") == []
