@@ -171,6 +171,9 @@ What she hears, which never changes what a sentence claims:
   insult counts, but only the best compliment on each subject. Each third of a present's target
   earns a heart.
 - Forgetting her is scored as forgetting a present is, under the same subject as thinking of her.
+- Using a present counts, for or against, only when that's a way to use it: wearing the socks, the
+  cardigan or the perfume, tasting or finishing the cake, reading the poems (or stopping, or
+  finishing them), and playing the bagpipes. So I WILL ALWAYS WEAR THE CLOWN scores nothing.
 - WARM, said of her, is heard as KIND, under the same subject. YOU ARE TUNEFUL scores nothing.
 - ALWAYS makes LIKE, LOVE or HATE sound one point stronger, up to 3 either way. It adds nothing to a
   comparison, and OFTEN adds nothing to a feeling.

@@ -46,7 +46,7 @@ const settled: List<Settled> = [
       + spell("ELEGANT NOT NEVER ALWAYS QUITE VERY THE THE YOUR AS AS MORE THAN"),
     counts: [2422, 10207, 168, 12, 9],
     digest: "49e361ab55d01c79",
-    reading_digest: "373d7d95f8dd0302",
+    reading_digest: "7dc9b7644fe2b91e",
   },
   Settled {
     id: "perfume",

@@ -24,7 +24,7 @@ pub fn impressions(sentence: Sentence) -> List<Impression> {
   if hear(sentence.remark) is some(impression) { heard.insert(0, impression) }
 
   // It doesn't cross her mind that WHENEVER might mean never.
-  if sentence.condition is some(deed) {
+  if sentence.condition is some(deed) and is_way_to_use(deed.verb, deed.thing) {
     heard.push(Impression { theme: :use(deed.thing), flattery: 2 })
   }
 
@@ -149,9 +149,20 @@ fn hear_thanks(deed: Deed, reason: Thing?) -> Impression? {
   }
 }
 
+table is_way_to_use(verb: Verb, gift: Thing) -> Bool {
+  :wear                             | :socks or :cardigan or :perfume => true
+  :taste or :finish                 | :cake                           => true
+  :read or :stop_reading or :finish | :poems                          => true
+  :play                             | :bagpipes                       => true
+  _                                 | _                               => false
+}
+
 fn deed_theme(deed: Deed) -> Theme? {
   thing = deed.thing
   if not thing.is_dear() { return none }
+  is_use =
+    thing.role == :gift and deed.verb is (:wear | :taste | :finish | :play | :read | :stop_reading)
+  if is_use and not is_way_to_use(deed.verb, thing) { return none }
   if deed.who.role == :bystander { return :popularity(thing) }
   if deed.who != :me { return none }
 
@@ -160,7 +171,7 @@ fn deed_theme(deed: Deed) -> Theme? {
     :think_of | :talk_about => :thoughts(thing)
     :forget if thing == :aunt => :thoughts(thing)
     :keep | :forget if thing.role == :gift => :keepsake(thing)
-    :wear | :taste | :finish | :play | :read | :stop_reading if thing.role == :gift => :use(thing)
+    _ if is_use => :use(thing)
     :praise => virtue(thing, :wit)
     else => none
   }
