@@ -170,6 +170,7 @@ What she hears, which never changes what a sentence claims:
 - Each thing that she hears is worth −3 to +3, tripled if she was hoping to hear about it. Every
   insult counts, but only the best compliment on each subject. Each third of a present's target
   earns a heart.
+- NOT QUITE STALE is an insult, since she hears "nearly stale".
 - Forgetting her is scored as forgetting a present is, under the same subject as thinking of her.
 - Using a present counts, for or against, only when that's a way to use it: wearing the socks, the
   cardigan or the perfume, tasting or finishing the cake, reading the poems (or stopping, or
@@ -184,9 +185,11 @@ On the page:
 - A finger that moves at once only scrolls, wherever it starts, so scrolling never changes a note or
   ends an offer of Undo. A finger lifts a magnet by resting on it, for half a second at most, and
   the page then holds still until it's dropped. A mouse needs no rest.
+- A drag doesn't scroll the page, even at the window's edge.
 - A tap in the tray leaves the tray where it is on the screen. If the note grows or shrinks, the
   page scrolls by as much, where it has room to, and no line or claim is cut short.
 - A returned sentence stays on the note, with the reason, so that it can be mended.
+- "That contradicts fact 1." marks only lies in that present's latest posted note.
 - Underlining follows the grammar alone, even if the tray can't finish the sentence.
 - When a reading ends, the letter scrolls back to the first lie and its fact, or to the fact if
   they don't both fit.
@@ -194,6 +197,7 @@ On the page:
 - Each present's best score and latest draft are what's kept.
 - Nothing that a player does on the page lowers a best score or takes a heart off the shelf. If the
   browser's storage is full, the page warns that it can't save, and new hearts last until a reload.
+- Saved scores that can't be read get no warning, and the shelf opens with no hearts.
 
 ## The code
 

@@ -1,5 +1,7 @@
 # Reviews
 
+The owner has answered the nine questions in the two reviews below, and README.md has the rules.
+
 ## 2027-01-08, after Undo
 
 **No bug found.**

@@ -128,6 +128,20 @@ test "a lie and an unreadable line come back as they were" {
   expect line(tab, 1) == "SOCKS THE FOR" and tab.texts(css("#line-1 .gloss")) == reason
 }
 
+test "a lie is marked only if it was in the latest note that was posted" {
+  set_time_limit(120s)
+  tab = open_tab("/")
+  tap_out(tab, "THEY ARE LOVELY")
+  post_and_return(tab)
+  expect tab.texts(css("#line-0 strong")) == ["That contradicts fact 1."]
+  tab.click(clear(1))
+  tab.click("Write sentence 2")
+  tap_out(tab, "THANK YOU")
+  post_and_return(tab)
+  tab.click(undo(1))
+  expect line(tab, 0) == "THEY ARE LOVELY" and tab.count(css("#line-0 strong")) == 0
+}
+
 test "on a phone, Undo fits beside the prompt, and the focus goes from Clear to Undo and back" {
   set_time_limit(120s)
   tab = open_blank_tab()

@@ -181,6 +181,15 @@ test "a second finger doesn't scroll the page during a drag" {
   expect scrolled(tab) == bottom
 }
 
+test "a magnet that's held at the window's edge doesn't scroll the page" {
+  tab = open_phone(667, 320)
+  (bottom, tray) = (scrolled(tab), tab.bounding_box(css("#tray")))
+  lift_with_finger(tab, in_tray("WARM"))
+  tab.finger_move(css("#tray"), 100.0, 2.0 - tray.y)
+  wait(2s)
+  expect tab.count(css(".in-hand")) == 1 and scrolled(tab) == bottom
+}
+
 test "a finger's drag changes nothing if it's interrupted" {
   tab = open_phone(390, 800)
   tap_out(tab, "THEY ARE WARM")

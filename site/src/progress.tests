@@ -84,3 +84,11 @@ test "hearts that can't be saved yet outlast a worse note, and are saved with th
   tab.reload()
   expect_the_win_is_kept(tab)
 }
+
+test "saved scores that can't be read give an empty shelf, and no warning" {
+  tab = open_tab("/")
+  fresh = tab.screen()
+  tab.store(:local, "records", `{"best_scores":{"socks":2`)
+  tab.reload()
+  expect tab.screen() == fresh and tab.count(css("nav .earned")) == 0
+}

@@ -244,6 +244,18 @@ test "wearing the clown scores nothing either way, though it still claims what i
   expect points(cardigan.parcel, ["I WILL ALWAYS KEEP THE CLOWN"]) == [3]
 }
 
+test "a line with two readings is judged on the one that the rules give" {
+  expect fact_against(more_socks.parcel, "THE MOTHS LOVE YOU AND THEY ARE LOVELY") == 1
+  expect fact_against(cardigan.parcel, "I LIKE IT MORE THAN YOU") == 2
+  expect fact_against(cake.parcel, "IT IS NOT FRESH AND DELICIOUS") == 1
+}
+
+test "NOT QUITE STALE is an insult, though it claims just what NOT STALE does" {
+  (plain, grudging) = ("IT IS NOT STALE", "IT IS NOT QUITE STALE")
+  expect points(cake.parcel, [plain]) == [3] and points(cake.parcel, [grudging]) == [-3]
+  expect claimed(cake.parcel, plain) == claimed(cake.parcel, grudging)
+}
+
 test "each present's tempting lies are caught by the fact that a reader would point to" {
   lies: List<List<(Text, Int)>> = [
     [
