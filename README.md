@@ -100,8 +100,11 @@ are only tested, for every rule below:
 
 - **The page:** that each control calls the right function on the right note, and that the answer is
   shown, saved and reopened correctly.
-- **The English:** which lines the grammar reads, which statements a sentence makes, and that those
-  match "This claims". So is the match between each fact's English and its formal meaning.
+- **Touch:** that a swipe only scrolls, and that the tray stays put. The tests use Chromium's
+  emulated touch screen, and nobody has tried a real phone.
+- **The English:** which lines the grammar reads, why it returns the others, which statements a
+  sentence makes, and that those match "This claims". So is the match between each fact's English and
+  its formal meaning.
 - **The aunt:** what she hears, what a truthful note scores, and her face. The tests check what
   she's asked to say, in the browser's voice, but nobody has listened to it.
 - **That nothing panics or hangs.**
@@ -140,12 +143,14 @@ checks that:
 - "This claims", read back by code of the test's own, gives just the statements that are judged;
 - the grammar drops no adjective and no denial;
 - only thanks are shown to claim nothing beyond their adjectives;
+- nothing that's done with SUCH things is claimed of hers;
+- each is read with a WHENEVER clause first or last, or else she names what that can't go with;
 - just the generalities are shown as "in general", and each earns a point, or loses one, where the
   same feeling about hers would score.
 
 **wordings.tests** rewords each of those sentences, by code of its own, and checks that every wording
 is read as the same sentence. **verdicts.tests** pins the claim, verdict, fact and score of the
-250,000 that she could read before she learned other wordings, generalities and joined lines.
+250,000 or so that have their usual wording, leaving out generalities and most lists.
 **joined.tests** compares joined lines with their halves, for a sample of the pairs from each tray.
 
 ## Where the brief was silent
