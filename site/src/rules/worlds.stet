@@ -46,6 +46,14 @@ pub proof fn a_lie_is_false_if_its_fact_is_true(
       any statement in statements(sentence) { not statement_holds(statement, world) }
     }
   }
+
+  if judge(words, gift, listed) is :lie(sentences, at) and fact_holds(listed[at], world) {
+    prove every statement: Statement {
+      not (listed[at].contradicts(statement) and statement_holds(statement, world))
+    } by {
+      what_could_be_true_is_no_lie(listed[at], statement, world)
+    }
+  }
 }
 
 // No lie slips through: if a statement gets past a fact, there's a world where both are true.
