@@ -149,8 +149,8 @@ checks that:
   same feeling about hers would score.
 
 **wordings.tests** rewords each of those sentences, by code of its own, and checks that every wording
-is read as the same sentence. **verdicts.tests** pins the claim, verdict, fact and score of the
-250,000 or so that have their usual wording, leaving out generalities and most lists.
+is read as the same sentence. **verdicts.tests** pins the claim, verdict, fact and score of about
+250,000 of them: the usual wordings, without generalities, and with AND only from the socks' tray.
 **joined.tests** compares joined lines with their halves, for a sample of the pairs from each tray.
 
 ## Where the brief was silent
