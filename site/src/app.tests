@@ -54,6 +54,70 @@ test "WHENEVER and MOTHS are underlined on an empty line, and SOCKS isn't" {
   expect tab.texts(css(".fits")).join(" ") == "I I I YOU YOU THEY MOTHS THE YOUR SUCH WHENEVER"
 }
 
+test "the underlining keeps to the limits on WHENEVER, generalities and OFTEN" {
+  set_time_limit(120s)
+  (start, underlined) = each(
+    ("WHENEVER I PLAY THEM", "I YOU THEY THE THE YOUR"),
+    ("WHENEVER I PLAY THEM THEY ARE", "TUNEFUL QUITE VERY"),
+    ("WHENEVER I PLAY THEM I LOVE", "YOU THEM THE THE YOUR"),
+    ("I LOVE SINGING", "OFTEN VERY AND"),
+    ("I LOVE THEM OFTEN", "WHENEVER AND"),
+  )
+  tab = open_tab("/")
+  tab.click(css("#open-bagpipes"))
+  tap_out(tab, start)
+  expect tab.texts(css(".fits")).join(" ") == underlined
+}
+
+test "the note says exactly why she can't read a line" {
+  set_time_limit(120s)
+  (text, why) = each(
+    ("SINGING", "To begin with, she expects someone or something, such as I or THE."),
+    (
+      "WHENEVER I PLAY THEM I LOVE SINGING",
+      "After LOVE, she expects THE or YOUR, since a generality takes no denial, ALWAYS or WHENEVER.",
+    ),
+    (
+      "I LOVE SINGING WHENEVER I PLAY THEM",
+      "After SINGING, she expects no ALWAYS, comparison or WHENEVER, since this is a generality.",
+    ),
+    ("I LOVE SINGING OFTEN VERY MUCH", "After OFTEN, she expects the end of the sentence."),
+    ("I THANK YOU OFTEN WHENEVER I PLAY THEM", "WHENEVER can’t go with THANK."),
+    (
+      "WHENEVER I PLAY THEM THANK YOU AND I LOVE THEM",
+      "She can’t tell how much WHENEVER covers. A line can have AND or WHENEVER, but not both.",
+    ),
+  )
+  tab = open_tab("/")
+  tab.click(css("#open-bagpipes"))
+  tap_out(tab, text)
+  expect tab.texts(css("#line-0 .gloss")) == [why]
+}
+
+test "taking a magnet back chooses its line, and opening a present chooses the first" {
+  tab = open_tab("/")
+  write(tab, ["THANK YOU", "THEY ARE WARM"])
+  tab.click(placed("THANK"))
+  tap_out(tab, "KIND")
+  expect line(tab, 0) == "YOU KIND"
+  tab.click("Write sentence 3")
+  tab.click(css("#open-cake"))
+  tab.click(css("#open-socks"))
+  tap_out(tab, "SOCKS")
+  expect [line(tab, 0), line(tab, 1), line(tab, 2)] == ["YOU KIND SOCKS", "THEY ARE WARM", ""]
+}
+
+test "a saved choice that isn't a present opens the socks, whose draft is then kept" {
+  tab = open_tab("/")
+  tab.store(:local, "present", `"slippers"`)
+  tab.reload()
+  expect tab.texts(css(".gift figcaption")) == ["The socks"]
+  expect tab.has_text("Write sentence 1", "Tap or drag the magnets. Try THANK YOU FOR THE SOCKS.")
+  tap_out(tab, "THANK YOU")
+  tab.reload()
+  expect line(tab, 0) == "THANK YOU"
+}
+
 test "each present keeps its own note, even after a reload" {
   tab = open_tab("/")
   write(tab, ["THANK YOU", "THEY ARE WARM"])
@@ -139,6 +203,23 @@ test "a lie is marked on the fridge once she has caught it, and until it's mende
   expect tab.texts(css("#line-0 strong")) == ["That contradicts fact 2."]
   tab.click(placed("VERY"))
   expect tab.count(css(".contradicted")) == 0
+}
+
+test "a lie's mark follows its words, stays with its present, and is gone after a reload" {
+  set_time_limit(120s)
+  tab = open_tab("/")
+  post(tab, ["THEY ARE LOVELY"])
+  tab.click("Back to the fridge")
+  tab.click("Clear sentence 1")
+  tab.click("Write sentence 3")
+  tap_out(tab, "THEY ARE LOVELY")
+  expect tab.texts(css("#line-2 strong")) == ["That contradicts fact 1."]
+  tab.click(css("#open-cake"))
+  expect tab.count(css(".contradicted")) == 0
+  tab.click(css("#open-socks"))
+  expect tab.texts(css("#line-2 strong")) == ["That contradicts fact 1."]
+  tab.reload()
+  expect line(tab, 2) == "THEY ARE LOVELY" and tab.count(css(".gloss strong, .contradicted")) == 0
 }
 
 test "the whole year can be played for every heart" {

@@ -244,6 +244,21 @@ test "a magnet that another tab puts on the line ends the offer, even once it's 
   expect line(one, 0) == "" and offers(one) == []
 }
 
+test "a hidden tab's offer ends too, even once it has gone on to another present" {
+  (one, other) = (open_tab("/"), open_tab("/"))
+  tap_out(one, "THANK YOU")
+  one.click(clear(1))
+  one.click(css("#open-cake"))
+  one.hide()
+  for layout in ["[[17],[],[],[]]", "[[],[],[],[]]"] {
+    other.store(:local, "drafts", `{"layouts":{"socks":` + layout + "}}")
+  }
+
+  one.show()
+  one.click(css("#open-socks"))
+  expect line(one, 0) == "" and offers(one) == []
+}
+
 // THANK is the tray's magnet 10, and KIND is 17.
 test "Undo keeps what another tab saved while this one wasn't listening" {
   (layout, first, second) = each(

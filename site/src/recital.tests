@@ -32,6 +32,64 @@ test "she reads a word at a time, and her face follows the score" {
   )
 }
 
+// Posts a note and lets her read it through. This gives each line's stamp, her reply and her face.
+fn sit_through(tab: BrowserTab, sentences: [Str]) -> List<(Text, Text, Text)> {
+  write(tab, sentences)
+  tab.click("Post the note")
+  expect speech(tab) == "A note! Let me see…"
+  var reactions = List<(Text, Text, Text)>()
+  for at in 0..sentences.size {
+    expect becomes_true(10s, () => tab.count(css(".stamp")) == at + 1)
+    reactions.push((tab.texts(css(".stamp"))[at], speech(tab), face(tab)))
+  }
+
+  wait(2s)
+  reactions
+}
+
+fn speech(tab: BrowserTab) -> Text { tab.texts(css(".speech"))[0] }
+
+test "her replies grow warmer with each line's score" {
+  set_time_limit(120s)
+  tab = open_tab("/")
+  reactions = sit_through(tab, [
+    "THANK YOU FOR THE SOCKS",
+    "YOU ARE VERY KIND",
+    "THEY ARE QUITE WARM",
+    "I HAVE NEVER SEEN SUCH SOCKS",
+  ])
+  expect reactions == [
+    ("+2", "How nice.", "unmoved"),
+    ("+3", "Oh, you are sweet.", "unmoved"),
+    ("+6", "I knew it!", "pleased"),
+    ("+9", "Oh! Do you really think so?", "overjoyed"),
+  ]
+  expect speech(tab) == "Fetch my solicitor. You’re back in the will!"
+  expect tab.count(css(".ending .earned")) == 3
+}
+
+test "after a lie, she stays outraged to the end" {
+  tab = open_tab("/")
+  expect sit_through(tab, ["THEY ARE VERY WARM", "THANK YOU", "SOCKS"]) == [
+    ("Lie", "That is a fib!", "outraged"),
+    ("+1", "Hmph.", "outraged"),
+    ("Returned", "I can’t make that out, dear.", "outraged"),
+  ]
+  expect speech(tab) == "I have sent people to prison for less."
+  expect tab.count(css(".earned")) == 0
+}
+
+test "she has replies for a repeat, an insult and a note that earns no heart" {
+  tab = open_tab("/")
+  expect sit_through(tab, ["YOU ARE VERY KIND", "YOU ARE WARM", "I HATE THE SOCKS"]) == [
+    ("+3", "Oh, you are sweet.", "unmoved"),
+    ("+0", "Hm. Go on.", "unmoved"),
+    ("−2", "Oh. I see.", "unmoved"),
+  ]
+  expect speech(tab) == "Is there nothing on the back?"
+  expect tab.texts(css(".tally")) == ["1 point. The next heart is at 7."]
+}
+
 test "a lie is shown with the fact that it contradicts, and earns nothing" {
   tab = open_tab("/")
   post(tab, ["THEY ARE VERY WARM", "I HAVE NEVER SEEN SUCH SOCKS"])
