@@ -107,13 +107,8 @@ pub fn parse(words: [Word], gift: Thing) -> Sentence fails Unreadable {
   if is_list { reader.further_descriptions(subject.thing) }
   if is_description and subject.thing.names_a_sort() { reader.eat_noun(subject.thing) }
 
-  // A list or a comparison takes no condition, since it wouldn't be clear how much that covered.
-  if condition is none and not is_list and reader.sees(:whenever) {
-    if remark is :thanks(_, _) { fail reader.stuck(:no_thanks) }
-    if remark.rival() is not none { fail reader.stuck(:no_comparison) }
-    condition = read_condition(edit reader)
-  }
-
+  // A list takes no condition, since it wouldn't be clear how much that covered.
+  if condition is none and not is_list { condition = read_condition(edit reader) }
   if reader.peek() is not none { fail reader.stuck(:full_stop) }
 
   // The condition's adjectives are listed last, wherever it stands.
@@ -164,8 +159,12 @@ fn read_description(edit reader: Reader, subject: Subject) -> Remark {
   thing = subject.thing
   is_negated = subject.is_nobody or reader.eat(:not)
   is_strict = reader.sees(:more)
-  is_comparison = starts_comparison(reader)
-  if is_comparison { reader.advance() }
+  is_comparison = reader.sees_comparison()
+  if is_comparison {
+    reader.begin(:comparison)
+    reader.advance()
+  }
+
   degree = if not is_comparison { reader.degree() } else { :plain }
   description = Description { thing, is_negated, degree, adjective: reader.adjective() }
   if not is_comparison { return :description(description) }
@@ -192,7 +191,7 @@ fn read_deed(
   if is_dearly and reader.peek() is not some(:verb(:love, _)) { fail reader.stuck(:love) }
   some(:verb(verb, written_form)) = reader.peek() else fail reader.stuck(:verb)
   if is_quite and not verb.is_feeling() { fail reader.stuck(:feeling) }
-  if verb == :thank and reader.began_with(:whenever) { fail reader.stuck(:no_thanks) }
+  if verb == :thank { reader.begin(:thank) }
 
   // I READ THEM could be past or present, and is taken for the present.
   written = verb.spelling(written_form)
@@ -231,7 +230,7 @@ data Opening {
 fn read_object(edit reader: Reader, opening: Opening) -> Remark {
   Opening { who, tense, frequency, verb, is_dearly, has_room_for_habit } = opening
   is_general = verb.is_feeling() and reader.sees_sort()
-  if is_general and (frequency is (:not | :never | :always) or reader.began_with(:whenever)) {
+  if is_general and (frequency is (:not | :never | :always) or reader.has_begun(:whenever)) {
     fail reader.stuck(:particular)
   }
 
@@ -287,8 +286,9 @@ fn read_ending(edit reader: Reader, deed: Deed, has_ended: Bool) -> Remark {
   }
 
   is_comparable = not has_ended and deed.verb.is_feeling() and deed.extent == :unstated
-  if not (is_comparable and starts_comparison(reader)) { return :deed(deed) }
+  if not (is_comparable and reader.sees_comparison()) { return :deed(deed) }
 
+  reader.begin(:comparison)
   is_strict = reader.sees(:more)
   particles: List<Particle> = if is_strict { [:more, :than] } else { [:as, :much, :as] }
   for particle in particles { reader.insist_on(particle, :comparison) }
@@ -301,13 +301,6 @@ fn read_ending(edit reader: Reader, deed: Deed, has_ended: Bool) -> Remark {
   :preference(deed, Comparison { is_strict, rival })
 }
 
-// Whether MORE or AS comes next. That's refused in a sentence that began with WHENEVER.
-fn starts_comparison(reader: Reader) -> Bool {
-  is_next = reader.sees(:more) or reader.sees(:as)
-  if is_next and reader.began_with(:whenever) { fail reader.stuck(:no_comparison) }
-  is_next
-}
-
 // Nothing can be compared with itself, so the rival mustn't be one of the things `named` so far.
 fn read_rival(edit reader: Reader, named: [Thing]) -> Thing {
   rival = if reader.eat(:i) { Thing.me } else { reader.object() }
@@ -316,7 +309,9 @@ fn read_rival(edit reader: Reader, named: [Thing]) -> Thing {
 }
 
 fn read_condition(edit reader: Reader) -> Deed? {
-  if not reader.eat(:whenever) { return none }
+  if not reader.sees(:whenever) { return none }
+  reader.begin(:whenever)
+  reader.advance()
   reader.insist_on(:i, :use_of_gift)
   some(:verb(verb, form)) = reader.peek() else fail reader.stuck(:use_of_gift)
   if verb is not (:wear | :taste | :play | :read) { fail reader.stuck(:use_of_gift) }

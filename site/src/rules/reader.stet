@@ -39,6 +39,7 @@ pub type Reader {
   pub readonly gift: Thing,
   pub readonly at: Size = 0,
   pub readonly asides: List<Description> = [],
+  construction: Construction? = none,
 }
 
 // IT, THEY and THEM all stand for the gift.
@@ -48,9 +49,7 @@ pub fn Reader.peek(self) -> Word? { @words.get(@at) }
 
 pub fn Reader.sees(self, particle: Particle) -> Bool { @peek() == Word.particle(particle) }
 
-pub fn Reader.began_with(self, particle: Particle) -> Bool {
-  @words.first() == Word.particle(particle)
-}
+pub fn Reader.sees_comparison(self) -> Bool { @sees(:more) or @sees(:as) }
 
 pub fn Reader.advance(edit self) { @at += 1 }
 
@@ -71,6 +70,22 @@ pub fn Reader.insist_on(edit self, particle: Particle, need: Need) {
 }
 
 pub fn Reader.stuck(self, need: Need) -> Unreadable { Unreadable { at: @at, need } }
+
+// A sentence has one of these at most. The grammar has no place for a second, apart from the pairs
+// that `begin` refuses.
+pub type Construction = whenever | thank | comparison
+
+// Notes that the next word begins a construction. WHENEVER can't go with either of the others, in
+// either order, and it's the later of the two that doesn't fit.
+pub fn Reader.begin(edit self, next: Construction) {
+  match (@construction, next) {
+    (some(:whenever), :thank) | (some(:thank), :whenever) => fail @stuck(:no_thanks)
+    (some(:whenever), :comparison) | (some(:comparison), :whenever) => fail @stuck(:no_comparison)
+    else => @construction = next
+  }
+}
+
+pub fn Reader.has_begun(self, construction: Construction) -> Bool { @construction == construction }
 
 // Which form a verb takes: I AM, IT IS, or YOU ARE and THEY ARE.
 pub type Person = first | third | plural
