@@ -11,7 +11,7 @@
 //   sort      = [[degree] adjective]… (SOCKS | CAKE | PERFUME | POEMS | BAGPIPES | SINGING)
 //
 // A sentence with a sort is a generality, and takes no denial, ALWAYS, comparison or WHENEVER.
-// WHENEVER can't go with THANK, or with a comparison.
+// WHENEVER can't go with THANK, a comparison or a list of adjectives, which `Reader.begin` sees to.
 // Outside the past tense, only LIKE, LOVE, HATE and THANK take an object with SUCH.
 //
 // These other wordings give just the Sentence that the usual one does:
@@ -98,17 +98,8 @@ pub fn parse(words: [Word], gift: Thing) -> Sentence fails Unreadable {
   var reader = Reader(words, gift)
   var condition = read_condition(edit reader)
   early_asides = reader.asides.size
-
-  is_thanks = reader.peek() == Word.verb(:thank, :base)
-  subject = if is_thanks { Subject { thing: :me } } else { reader.subject() }
-  remark = read_predicate(edit reader, subject)
-  is_description = remark is :description(_)
-  is_list = is_description and not subject.is_nobody and condition is none and reader.sees(:and)
-  if is_list { reader.further_descriptions(subject.thing) }
-  if is_description and subject.thing.names_a_sort() { reader.eat_noun(subject.thing) }
-
-  // A list takes no condition, since it wouldn't be clear how much that covered.
-  if condition is none and not is_list { condition = read_condition(edit reader) }
+  remark = read_remark(edit reader)
+  if condition is none { condition = read_condition(edit reader) }
   if reader.peek() is not none { fail reader.stuck(:full_stop) }
 
   // The condition's adjectives are listed last, wherever it stands.
@@ -120,6 +111,21 @@ pub fn parse(words: [Word], gift: Thing) -> Sentence fails Unreadable {
 pub fn fits_so_far(words: [Word], gift: Thing) -> Bool {
   _ = parse_line(words, gift) catch problem { return problem.at == words.size }
   true
+}
+
+fn read_remark(edit reader: Reader) -> Remark {
+  if reader.peek() == Word.verb(:thank, :base) { return read_bare_thank(edit reader) }
+  subject = reader.subject()
+  read_predicate(edit reader, subject)
+}
+
+// THANK needs no subject, and is then said by the writer. Nothing can come before such a THANK, so
+// it takes no OFTEN or ALWAYS after its object either.
+fn read_bare_thank(edit reader: Reader) -> Remark {
+  reader.begin(:thank)
+  reader.advance()
+  thing = reader.object()
+  read_ending(edit reader, Deed { who: :me, verb: :thank, thing })
 }
 
 table agrees(particle: Particle, person: Person) -> Bool {
@@ -145,44 +151,76 @@ fn read_predicate(edit reader: Reader, subject: Subject) -> Remark {
   if not agrees(helper, subject.person()) { fail reader.stuck(:other_form) }
   reader.advance()
   verb_form = form else return read_description(edit reader, subject)
-  read_deed(edit reader, subject, tense, verb_form)
+  opening = read_opening(edit reader, subject, tense, verb_form)
+  read_deed(edit reader, opening)
 }
 
 fn read_without_helper(edit reader: Reader, subject: Subject) -> Remark {
   // NOT has to follow a helping verb, as in I DO NOT.
   if reader.sees(:not) { fail reader.stuck(:verb) }
   form: Form = if subject.person() == :third { :third_person } else { :base }
-  read_deed(edit reader, subject, :present, form, may_be_past: true)
+  opening = read_opening(edit reader, subject, :present, form, may_be_past: true)
+  read_deed(edit reader, opening)
 }
 
 fn read_description(edit reader: Reader, subject: Subject) -> Remark {
   thing = subject.thing
   is_negated = subject.is_nobody or reader.eat(:not)
-  is_strict = reader.sees(:more)
-  is_comparison = reader.sees_comparison()
-  if is_comparison {
-    reader.begin(:comparison)
-    reader.advance()
+  if reader.sees_comparison() { return read_likeness(edit reader, thing, is_negated) }
+
+  description = Description {
+    thing,
+    is_negated,
+    degree: reader.degree(),
+    adjective: reader.adjective(),
   }
 
-  degree = if not is_comparison { reader.degree() } else { :plain }
-  description = Description { thing, is_negated, degree, adjective: reader.adjective() }
-  if not is_comparison { return :description(description) }
+  if not subject.is_nobody and reader.sees(:and) {
+    reader.begin(:list)
+    reader.further_descriptions(thing)
+  }
 
+  if thing.names_a_sort() { reader.eat_noun(thing) }
+  :description(description)
+}
+
+// Reads a comparison of adjectives, from its MORE or its first AS.
+fn read_likeness(edit reader: Reader, thing: Thing, is_negated: Bool) -> Remark {
+  reader.begin(:comparison)
+  is_strict = reader.sees(:more)
+  reader.advance()
+  description = Description { thing, is_negated, adjective: reader.adjective() }
   reader.insist_on(if is_strict { :than } else { :as }, :comparison)
   rival = read_rival(edit reader, [thing])
   if rival == :me { reader.eat(:am) }
   :likeness(description, Comparison { is_strict, rival })
 }
 
-fn read_deed(
+// A deed as far as its verb, such as I HAVE NEVER SEEN.
+data Opening {
+  who: Thing,
+  tense: Tense,
+  frequency: Frequency,
+  is_quite: Bool,
+  extent: Extent,
+  verb: Verb,
+}
+
+fn Opening.done_to(self, thing: Thing) -> Deed {
+  Deed { who: @who, tense: @tense, frequency: @frequency, verb: @verb, thing, extent: @extent }
+}
+
+// OFTEN or ALWAYS stands before the verb, in the place that NOT, NEVER or QUITE would take. If that
+// place is free, it may come straight after the object instead, and then it ends the clause.
+fn Opening.allows_late_habit(self) -> Bool { @frequency == :unstated and not @is_quite }
+
+fn read_opening(
   edit reader: Reader,
   subject: Subject,
   tense: Tense,
   form: Form,
   may_be_past: Bool = false,
-) -> Remark {
-  has_subject = reader.at > 0
+) -> Opening {
   frequency = read_frequency(edit reader, subject, tense)
 
   // I QUITE LIKE IT says no more than I LIKE IT.
@@ -201,14 +239,14 @@ fn read_deed(
 
   is_perfect = is_past or tense == :perfect
   if not is_perfect { refuse_unclear_such(reader, verb) }
-  read_object(edit reader, Opening {
+  Opening {
     who: subject.thing,
     tense: if not is_perfect { tense } else if reader.sees(:such) { :precedent } else { :perfect },
     frequency,
+    is_quite,
+    extent: if is_dearly { :very_much } else { :unstated },
     verb,
-    is_dearly,
-    has_room_for_habit: frequency == :unstated and has_subject and not is_quite,
-  })
+  }
 }
 
 // I WEAR SUCH SOCKS could be about hers or about others, and a fact may rule out only the first.
@@ -216,46 +254,41 @@ fn refuse_unclear_such(reader: Reader, verb: Verb) {
   if reader.sees(:such) and not verb.is_feeling() and verb != :thank { fail reader.stuck(:whose) }
 }
 
-// A deed, as far as its verb. `has_room_for_habit` says that OFTEN or ALWAYS could have been in it.
-data Opening {
-  who: Thing,
-  tense: Tense,
-  frequency: Frequency,
-  verb: Verb,
-  is_dearly: Bool,
-  has_room_for_habit: Bool,
+// Reads a verb's object, and the rest of its clause.
+fn read_deed(edit reader: Reader, opening: Opening) -> Remark {
+  if opening.verb.is_feeling() and reader.sees_sort() {
+    return read_generality(edit reader, opening)
+  }
+
+  var deed = opening.done_to(reader.object())
+  if opening.allows_late_habit() and (reader.sees(:often) or reader.sees(:always)) {
+    deed.frequency = read_habit(edit reader)
+    return if deed.verb == :thank { :thanks(deed, none) } else { :deed(deed) }
+  }
+
+  read_ending(edit reader, deed)
 }
 
-// Reads a verb's object, and the rest of its clause.
-fn read_object(edit reader: Reader, opening: Opening) -> Remark {
-  Opening { who, tense, frequency, verb, is_dearly, has_room_for_habit } = opening
-  is_general = verb.is_feeling() and reader.sees_sort()
-  if is_general and (frequency is (:not | :never | :always) or reader.has_begun(:whenever)) {
+// A generality takes no denial, ALWAYS, comparison or WHENEVER. If one came earlier, it's the sort
+// that doesn't fit, since THE or YOUR would have done. If one comes later, it's that word.
+fn read_generality(edit reader: Reader, opening: Opening) -> Remark {
+  if opening.frequency is (:not | :never | :always) or reader.has_begun(:whenever) {
     fail reader.stuck(:particular)
   }
 
-  qualifiers: List<Qualifier> = if is_general { reader.qualifiers() } else { [] }
-  thing = if is_general { reader.sort() } else { reader.object() }
-  if is_general { refuse_beyond_generality(reader) }
-
-  var deed = Deed { who, tense, frequency, verb, thing }
-  if has_room_for_habit { deed.frequency = read_habit(edit reader) }
-  has_ended = deed.frequency != frequency
-  if is_dearly {
-    deed.extent = :very_much
-  } else if not has_ended {
-    deed.extent = read_extent(edit reader, verb, tense)
+  qualifiers = reader.qualifiers()
+  var deed = opening.done_to(reader.sort())
+  if opening.allows_late_habit() and reader.eat(:often) {
+    deed.frequency = :often
+  } else {
+    deed.extent = read_extent(edit reader, deed)
   }
 
-  if not is_general { return read_ending(edit reader, deed, has_ended) }
-  refuse_beyond_generality(reader)
-  :generality(deed, qualifiers)
-}
-
-fn refuse_beyond_generality(reader: Reader) {
-  if reader.peek() is some(:particle(:always | :more | :as | :whenever)) {
+  if reader.sees(:always) or reader.sees_comparison() or reader.sees(:whenever) {
     fail reader.stuck(:general_stop)
   }
+
+  :generality(deed, qualifiers)
 }
 
 fn read_frequency(edit reader: Reader, subject: Subject, tense: Tense) -> Frequency {
@@ -268,10 +301,12 @@ fn read_habit(edit reader: Reader) -> Frequency {
   if reader.eat(:often) { :often } else if reader.eat(:always) { :always } else { :unstated }
 }
 
-fn read_extent(edit reader: Reader, verb: Verb, tense: Tense) -> Extent {
-  if tense == :ability and reader.eat(:enough) { return :enough }
-  if verb == :love and reader.eat(:dearly) { return :very_much }
-  if (verb.is_feeling() or verb == :thank) and reader.eat(:very) {
+// A deed has one extent at most, so one that had DEARLY before its verb keeps that.
+fn read_extent(edit reader: Reader, deed: Deed) -> Extent {
+  if deed.extent != :unstated { return deed.extent }
+  if deed.tense == :ability and reader.eat(:enough) { return :enough }
+  if deed.verb == :love and reader.eat(:dearly) { return :very_much }
+  if (deed.verb.is_feeling() or deed.verb == :thank) and reader.eat(:very) {
     reader.insist_on(:much, :much)
     return :very_much
   }
@@ -279,13 +314,14 @@ fn read_extent(edit reader: Reader, verb: Verb, tense: Tense) -> Extent {
   :unstated
 }
 
-// `has_ended` says that OFTEN or ALWAYS came after the object, so the clause can have no more.
-fn read_ending(edit reader: Reader, deed: Deed, has_ended: Bool) -> Remark {
+// Reads what may follow an object: an extent, and then a FOR or a comparison.
+fn read_ending(edit reader: Reader, so_far: Deed) -> Remark {
+  deed = Deed { ..so_far, extent: read_extent(edit reader, so_far) }
   if deed.verb == :thank {
-    return :thanks(deed, if not has_ended and reader.eat(:for) { reader.object() } else { none })
+    return :thanks(deed, if reader.eat(:for) { reader.object() } else { none })
   }
 
-  is_comparable = not has_ended and deed.verb.is_feeling() and deed.extent == :unstated
+  is_comparable = deed.verb.is_feeling() and deed.extent == :unstated
   if not (is_comparable and reader.sees_comparison()) { return :deed(deed) }
 
   reader.begin(:comparison)

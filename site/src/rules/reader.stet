@@ -73,14 +73,16 @@ pub fn Reader.stuck(self, need: Need) -> Unreadable { Unreadable { at: @at, need
 
 // A sentence has one of these at most. The grammar has no place for a second, apart from the pairs
 // that `begin` refuses.
-pub type Construction = whenever | thank | comparison
+pub type Construction = whenever | thank | comparison | list
 
-// Notes that the next word begins a construction. WHENEVER can't go with either of the others, in
-// either order, and it's the later of the two that doesn't fit.
+// Notes that the next word begins a construction. WHENEVER can't go with any of the others, in
+// either order, and it's the later of the two that doesn't fit. A list has an AND, so `parse_line`
+// gives the player a reason of its own for that pair.
 pub fn Reader.begin(edit self, next: Construction) {
   match (@construction, next) {
     (some(:whenever), :thank) | (some(:thank), :whenever) => fail @stuck(:no_thanks)
     (some(:whenever), :comparison) | (some(:comparison), :whenever) => fail @stuck(:no_comparison)
+    (some(:whenever), :list) | (some(:list), :whenever) => fail @stuck(:full_stop)
     else => @construction = next
   }
 }
