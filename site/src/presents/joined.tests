@@ -46,7 +46,7 @@ fn expect_same_as_apart(first: List<Word>, second: List<Word>, present: Present)
   joined = Review.of([words], present).lines[0]
   apart = Review.of([first, second], present).lines
   if words.has(:particle(:whenever)) {
-    expect joined.verdict is :returned(problem) and problem.need == :scope
+    expect joined.verdict is :returned(problem) and problem.cause == :limit(:whenever_with_and)
   } else if apart.any(line => line.verdict is :returned(_)) {
     expect (text, sentences_of(joined)) == (text, [])
   } else {

@@ -6,7 +6,8 @@ import ../rules/meaning { statements }
 import ../rules/present { Present }
 import ../rules/review { Award, Review }
 import ../rules/sentence { Remark, Sentence }
-import ../rules/wording { strict_reading, trouble }
+import ../rules/unreadable { trouble }
+import ../rules/wording { strict_reading }
 import ../rules/words { Verb, Word, spell, write_out }
 import ./helpers { all_sentences, bears_out, general_object, narrowed, nothing_known }
 import ./player { understood }

@@ -1,7 +1,8 @@
 import ../rules/board { Board }
 import ../rules/review { Review }
+import ../rules/unreadable { trouble }
 import ../rules/verdict { judge }
-import ../rules/wording { strict_reading, trouble }
+import ../rules/wording { strict_reading }
 import ../rules/words { spell }
 
 // What a truthful sentence is shown to claim.

@@ -24,8 +24,9 @@
 //   MOTHS LOVE THEM                      THE MOTHS LOVE THEM
 //   THEY ARE WARM SOCKS                  THEY ARE WARM
 import ./facts { Tense }
-import ./reader { Need, Person, Reader, Subject, Unreadable }
-import ./sentence { Comparison, Deed, Description, Extent, Frequency, Qualifier, Remark, Sentence }
+import ./reader { Person, Reader, Subject }
+import ./sentence { Comparison, Deed, Description, Extent, Frequency, Remark, Sentence }
+import ./unreadable { Need, Unreadable }
 import ./words { Form, Particle, Thing, Verb, Word }
 
 // Reads a line as one sentence, or as two that AND joins.
@@ -48,10 +49,10 @@ pub fn parse_line(words: [Word], gift: Thing) -> List<Sentence> fails Unreadable
   // She gives this reason whatever else is wrong, but still stops at the first word that can't fit.
   clash = max(and_at, whenever_at)
   _ = parse_sentences(words[..clash], gift) catch problem {
-    fail Unreadable { at: problem.at, need: :scope }
+    fail Unreadable { at: problem.at, cause: :limit(:whenever_with_and) }
   }
 
-  fail Unreadable { at: clash, need: :scope }
+  fail Unreadable { at: clash, cause: :limit(:whenever_with_and) }
 }
 
 pub spec fn has_unclear_scope(words: [Word]) -> Bool {
@@ -87,7 +88,7 @@ fn parse_halves(words: [Word], gift: Thing, problem: Unreadable) -> List<Sentenc
     opening: Need = if could_be_list { :continuation } else { :sentence }
     fail Unreadable {
       at: joint + 1 + later.at,
-      need: if later.at == 0 { opening } else { later.need },
+      cause: if later.at == 0 { :need(opening) } else { later.cause },
     }
   }
 
@@ -251,7 +252,9 @@ fn read_opening(
 
 // I WEAR SUCH SOCKS could be about hers or about others, and a fact may rule out only the first.
 fn refuse_unclear_such(reader: Reader, verb: Verb) {
-  if reader.sees(:such) and not verb.is_feeling() and verb != :thank { fail reader.stuck(:whose) }
+  if reader.sees(:such) and not verb.is_feeling() and verb != :thank {
+    fail reader.refusal(:unclear_such)
+  }
 }
 
 // Reads a verb's object, and the rest of its clause.
@@ -340,7 +343,7 @@ fn read_ending(edit reader: Reader, so_far: Deed) -> Remark {
 // Nothing can be compared with itself, so the rival mustn't be one of the things `named` so far.
 fn read_rival(edit reader: Reader, named: [Thing]) -> Thing {
   rival = if reader.eat(:i) { Thing.me } else { reader.object() }
-  if named.has(rival) { fail Unreadable { at: reader.at - 1, need: :rival } }
+  if named.has(rival) { fail Unreadable { at: reader.at - 1, cause: :need(:rival) } }
   rival
 }
 
@@ -356,6 +359,6 @@ fn read_condition(edit reader: Reader) -> Deed? {
 
   refuse_unclear_such(reader, verb)
   thing = reader.object()
-  if thing != reader.gift { fail Unreadable { at: reader.at - 1, need: :gift } }
+  if thing != reader.gift { fail Unreadable { at: reader.at - 1, cause: :need(:gift) } }
   Deed { who: :me, verb, thing }
 }

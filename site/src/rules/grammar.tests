@@ -1,4 +1,4 @@
-import ./wording { trouble }
+import ./unreadable { trouble }
 import ./words { spell, write_out }
 
 fn read_socks(text: Str) -> Sentence { parse(spell(text), :socks) }
@@ -100,10 +100,13 @@ test "WHENEVER takes a use of the present" {
     == Deed { who: :me, verb: :wear, thing: :socks }
   expect read_socks("I WEAR THEM WHENEVER I THINK_OF YOU") fails Unreadable {
     at: 5,
-    need: :use_of_gift,
+    cause: :need(:use_of_gift),
   }
 
-  expect read_socks("I LOVE YOU WHENEVER I WEAR YOUR HAT") fails Unreadable { at: 7, need: :gift }
+  expect read_socks("I LOVE YOU WHENEVER I WEAR YOUR HAT") fails Unreadable {
+    at: 7,
+    cause: :need(:gift),
+  }
 }
 
 test "READ is both a base form and a participle" {
@@ -116,11 +119,11 @@ test "a past tense stands for HAVE or HAS, if the magnet spells it and there's n
   expect read_socks("NOBODY KEPT THEM") == read_socks("NOBODY HAS KEPT THEM")
   expect read_socks("THE DOG READ THEM") == read_socks("THE DOG HAS READ THEM")
   expect read_socks("I READ THEM") == read_socks("I DO READ THEM")
-  expect read_socks("I NOT KEPT THEM") fails Unreadable { at: 1, need: :verb }
-  expect read_socks("I DO KEPT THEM") fails Unreadable { at: 2, need: :other_form }
-  expect read_socks("I WILL KEPT THEM") fails Unreadable { at: 2, need: :other_form }
+  expect read_socks("I NOT KEPT THEM") fails Unreadable { at: 1, cause: :need(:verb) }
+  expect read_socks("I DO KEPT THEM") fails Unreadable { at: 2, cause: :need(:other_form) }
+  expect read_socks("I WILL KEPT THEM") fails Unreadable { at: 2, cause: :need(:other_form) }
   for verb in ["SEEN", "WORN", "FORGOTTEN"] {
-    expect read_socks("I {verb} THEM") fails Unreadable { at: 1, need: :other_form }
+    expect read_socks("I {verb} THEM") fails Unreadable { at: 1, cause: :need(:other_form) }
   }
 }
 
@@ -129,21 +132,36 @@ test "WHENEVER may come first, but still takes no list, comparison, thanks or se
     == read_socks("I LOVE YOUR SOFT HAT WHENEVER I WEAR THE WARM SOCKS")
 
   first = "WHENEVER I WEAR THEM"
-  expect read_socks(first) fails Unreadable { at: 4, need: :subject }
-  expect read_socks("{first} THEY ARE WARM AND SOFT") fails Unreadable { at: 7, need: :full_stop }
+  expect read_socks(first) fails Unreadable { at: 4, cause: :need(:subject) }
+  expect read_socks("{first} THEY ARE WARM AND SOFT") fails Unreadable {
+    at: 7,
+    cause: :need(:full_stop),
+  }
+
   expect read_socks("{first} THEY ARE AS WARM AS YOU") fails Unreadable {
     at: 6,
-    need: :no_comparison,
+    cause: :limit(:whenever_with_comparison),
   }
 
   expect read_socks("{first} I LIKE IT MORE THAN YOU") fails Unreadable {
     at: 7,
-    need: :no_comparison,
+    cause: :limit(:whenever_with_comparison),
   }
 
-  expect read_socks("{first} THANK YOU") fails Unreadable { at: 4, need: :no_thanks }
-  expect read_socks("{first} I THANK YOU") fails Unreadable { at: 5, need: :no_thanks }
-  expect read_socks("{first} I LOVE YOU {first}") fails Unreadable { at: 7, need: :full_stop }
+  expect read_socks("{first} THANK YOU") fails Unreadable {
+    at: 4,
+    cause: :limit(:whenever_with_thank),
+  }
+
+  expect read_socks("{first} I THANK YOU") fails Unreadable {
+    at: 5,
+    cause: :limit(:whenever_with_thank),
+  }
+
+  expect read_socks("{first} I LOVE YOU {first}") fails Unreadable {
+    at: 7,
+    cause: :need(:full_stop),
+  }
 }
 
 // The words from the first one that doesn't fit.
@@ -170,7 +188,7 @@ test "OFTEN or ALWAYS may end its clause, straight after the object, if it could
 
 test "DEARLY may come straight before LOVE, if it could come after the object" {
   expect read_socks("THE DOG DEARLY LOVES YOU") == read_socks("THE DOG LOVES YOU DEARLY")
-  expect read_socks("I DEARLY LIKE YOU") fails Unreadable { at: 2, need: :love }
+  expect read_socks("I DEARLY LIKE YOU") fails Unreadable { at: 2, cause: :need(:love) }
   expect left_unread("I DEARLY NEVER LOVE YOU") == "NEVER LOVE YOU"
   expect left_unread("I CANNOT DEARLY LOVE YOU ENOUGH") == "ENOUGH"
   for ending in ["DEARLY", "VERY MUCH", "MORE THAN THE DOG"] {
@@ -218,9 +236,9 @@ test "six nouns may be liked, loved or hated in general" {
 }
 
 test "nothing else is a generality" {
-  expect read_socks("I WEAR SOCKS") fails Unreadable { at: 2, need: :object }
-  expect read_socks("I LOVE HAT") fails Unreadable { at: 2, need: :object }
-  expect read_socks("I LOVE WARM HAT") fails Unreadable { at: 3, need: :sort }
+  expect read_socks("I WEAR SOCKS") fails Unreadable { at: 2, cause: :need(:object) }
+  expect read_socks("I LOVE HAT") fails Unreadable { at: 2, cause: :need(:object) }
+  expect read_socks("I LOVE WARM HAT") fails Unreadable { at: 3, cause: :need(:sort) }
   expect left_unread("THANK YOU FOR SOCKS") == "SOCKS"
   expect left_unread("I LOVE YOU MORE THAN SOCKS") == "SOCKS"
 }
@@ -231,45 +249,60 @@ test "a generality takes no denial, ALWAYS, comparison or WHENEVER" {
     "I NEVER HATE", "I DO NOT HATE", "I CANNOT LOVE", "NOBODY HATES",
     "I ALWAYS LOVE", "WHENEVER I WEAR THEM I LOVE",
   ] {
-    expect read_socks("{start} {sort}") fails Unreadable { need: :particular, .. }
+    expect read_socks("{start} {sort}") fails Unreadable { cause: :need(:particular), .. }
   }
 
   for ending in ["ALWAYS", "MORE THAN YOU", "AS MUCH AS YOU", "WHENEVER I WEAR THEM"] {
-    expect read_socks("I LOVE SOCKS {ending}") fails Unreadable { at: 3, need: :general_stop }
+    expect read_socks("I LOVE SOCKS {ending}") fails Unreadable {
+      at: 3,
+      cause: :need(:general_stop),
+    }
+
     expect read_socks("I LOVE SOCKS DEARLY {ending}") fails Unreadable {
       at: 4,
-      need: :general_stop,
+      cause: :need(:general_stop),
     }
   }
 }
 
 test "the grammar says where it gave up, and why" {
-  expect read_socks("") fails Unreadable { at: 0, need: :subject }
-  expect read_socks("SOCKS VERY I") fails Unreadable { at: 0, need: :subject }
-  expect read_socks("THE SOCKS ARE VERY") fails Unreadable { at: 4, need: :adjective }
-  expect read_socks("THE SOCKS IS WARM") fails Unreadable { at: 2, need: :other_form }
-  expect read_socks("THE DOG LOVE THEM") fails Unreadable { at: 2, need: :other_form }
-  expect read_socks("I SEEN THEM") fails Unreadable { at: 1, need: :other_form }
-  expect read_socks("I NOT LOVE THEM") fails Unreadable { at: 1, need: :verb }
-  expect read_socks("I QUITE WEAR THEM") fails Unreadable { at: 2, need: :feeling }
-  expect read_socks("I LOVE YOUR DOG") fails Unreadable { at: 3, need: :her_thing }
-  expect read_socks("I LOVE YOU WARM") fails Unreadable { at: 3, need: :full_stop }
-  expect read_socks("NOBODY HAS NEVER SEEN THEM") fails Unreadable { at: 2, need: :verb }
-  expect read_socks("THEY ARE AS WARM AS THE SOCKS") fails Unreadable { at: 6, need: :rival }
+  expect read_socks("") fails Unreadable { at: 0, cause: :need(:subject) }
+  expect read_socks("SOCKS VERY I") fails Unreadable { at: 0, cause: :need(:subject) }
+  expect read_socks("THE SOCKS ARE VERY") fails Unreadable { at: 4, cause: :need(:adjective) }
+  expect read_socks("THE SOCKS IS WARM") fails Unreadable { at: 2, cause: :need(:other_form) }
+  expect read_socks("THE DOG LOVE THEM") fails Unreadable { at: 2, cause: :need(:other_form) }
+  expect read_socks("I SEEN THEM") fails Unreadable { at: 1, cause: :need(:other_form) }
+  expect read_socks("I NOT LOVE THEM") fails Unreadable { at: 1, cause: :need(:verb) }
+  expect read_socks("I QUITE WEAR THEM") fails Unreadable { at: 2, cause: :need(:feeling) }
+  expect read_socks("I LOVE YOUR DOG") fails Unreadable { at: 3, cause: :need(:her_thing) }
+  expect read_socks("I LOVE YOU WARM") fails Unreadable { at: 3, cause: :need(:full_stop) }
+  expect read_socks("NOBODY HAS NEVER SEEN THEM") fails Unreadable { at: 2, cause: :need(:verb) }
+  expect read_socks("THEY ARE AS WARM AS THE SOCKS") fails Unreadable {
+    at: 6,
+    cause: :need(:rival),
+  }
 }
 
 test "a sentence is returned if one of its words would have to be ignored or guessed at" {
-  expect read_socks("NOBODY IS KIND AND LOVELY") fails Unreadable { at: 3, need: :full_stop }
-  expect read_socks("NOBODY CANNOT LOVE THEM") fails Unreadable { at: 1, need: :verb }
-  expect read_socks("THEY ARE AS VERY WARM AS YOU") fails Unreadable { at: 3, need: :adjective }
-  expect read_socks("I LIKE IT VERY MUCH MORE THAN YOU") fails Unreadable {
-    at: 5,
-    need: :full_stop,
+  expect read_socks("NOBODY IS KIND AND LOVELY") fails Unreadable {
+    at: 3,
+    cause: :need(:full_stop),
   }
 
-  expect read_socks("I HAVE LOVED THEM ENOUGH") fails Unreadable { at: 4, need: :full_stop }
-  expect read_socks("I LIKE THEM MORE THAN I") fails Unreadable { at: 5, need: :rival }
-  expect read_socks("I HAVE SEEN SUCH MOTHS") fails Unreadable { at: 4, need: :gift }
+  expect read_socks("NOBODY CANNOT LOVE THEM") fails Unreadable { at: 1, cause: :need(:verb) }
+  expect read_socks("THEY ARE AS VERY WARM AS YOU") fails Unreadable {
+    at: 3,
+    cause: :need(:adjective),
+  }
+
+  expect read_socks("I LIKE IT VERY MUCH MORE THAN YOU") fails Unreadable {
+    at: 5,
+    cause: :need(:full_stop),
+  }
+
+  expect read_socks("I HAVE LOVED THEM ENOUGH") fails Unreadable { at: 4, cause: :need(:full_stop) }
+  expect read_socks("I LIKE THEM MORE THAN I") fails Unreadable { at: 5, cause: :need(:rival) }
+  expect read_socks("I HAVE SEEN SUCH MOTHS") fails Unreadable { at: 4, cause: :need(:gift) }
 }
 
 fn read_line(text: Str) -> List<Sentence> { parse_line(spell(text), :socks) }
@@ -281,16 +314,16 @@ test "AND joins two sentences, and either may have a list of its own" {
 }
 
 test "the grammar says where it gave up on a joined line, and why" {
-  expect read_line("I LOVE AND THANK YOU") fails Unreadable { at: 2, need: :object }
-  expect read_line("AND THANK YOU") fails Unreadable { at: 0, need: :subject }
-  expect read_line("THANK YOU AND") fails Unreadable { at: 3, need: :sentence }
-  expect read_line("THEY ARE WARM AND") fails Unreadable { at: 4, need: :continuation }
-  expect read_line("THEY ARE WARM AND VERY") fails Unreadable { at: 5, need: :adjective }
-  expect read_line("NOBODY IS KIND AND LOVELY") fails Unreadable { at: 4, need: :sentence }
-  expect read_line("I LOVE THE SOCKS AND YOU") fails Unreadable { at: 6, need: :verb }
+  expect read_line("I LOVE AND THANK YOU") fails Unreadable { at: 2, cause: :need(:object) }
+  expect read_line("AND THANK YOU") fails Unreadable { at: 0, cause: :need(:subject) }
+  expect read_line("THANK YOU AND") fails Unreadable { at: 3, cause: :need(:sentence) }
+  expect read_line("THEY ARE WARM AND") fails Unreadable { at: 4, cause: :need(:continuation) }
+  expect read_line("THEY ARE WARM AND VERY") fails Unreadable { at: 5, cause: :need(:adjective) }
+  expect read_line("NOBODY IS KIND AND LOVELY") fails Unreadable { at: 4, cause: :need(:sentence) }
+  expect read_line("I LOVE THE SOCKS AND YOU") fails Unreadable { at: 6, cause: :need(:verb) }
   expect read_line("THANK YOU AND THANK YOU AND THANK YOU") fails Unreadable {
     at: 5,
-    need: :full_stop,
+    cause: :need(:full_stop),
   }
 }
 
@@ -305,7 +338,7 @@ test "a line with both AND and WHENEVER is returned for that, whatever else is w
   ]
 
   for (text, misfit) in lines {
-    expect read_line(text) fails Unreadable { need: :scope, .. }
+    expect read_line(text) fails Unreadable { cause: :limit(:whenever_with_and), .. }
     _ = read_line(text) catch problem { expect problem.at == misfit }
   }
 }

@@ -1,38 +1,7 @@
 // Steps through a line of words, and reads its nouns and adjectives. grammar.stet does the rest.
 import ./sentence { Degree, Description, Qualifier }
+import ./unreadable { Limit, Need, Unreadable }
 import ./words { Adjective, Particle, Thing, Word }
-
-// What the grammar needed at the place where it gave up. `wording.trouble` puts `text` in a
-// sentence.
-pub table Need  | text: Str {
-  subject       | "someone or something, such as I or THE"
-  object        | "someone or something"
-  noun          | "the name of a thing"
-  sort          | "a noun that needs no THE, such as SOCKS or CAKE"
-  particular    | "THE or YOUR, since a generality takes no denial, ALWAYS or WHENEVER"
-  her_thing     | "something of hers"
-  gift          | "the name of the present"
-  adjective     | "a describing word"
-  verb          | "a verb"
-  feeling       | "a verb of feeling"
-  love          | "LOVE"
-  other_form    | "a different form of the verb"
-  comparison    | "the rest of the comparison"
-  rival         | "something else to compare with"
-  much          | "MUCH"
-  use_of_gift   | "a way that you use the present"
-  full_stop     | "the end of the sentence"
-  general_stop  | "no ALWAYS, comparison or WHENEVER, since this is a generality"
-  sentence      | "another sentence"
-  continuation  | "a describing word or another sentence"
-  scope         | "AND or WHENEVER, but not both"
-  whose         | "LIKE, LOVE, HATE, THANK or a past tense"
-  no_thanks     | "THANK"
-  no_comparison | "a comparison"
-}
-
-// `at` is the position of the first word that doesn't fit, or the line's size if it ended too soon.
-pub data Unreadable { at: Size, need: Need }
 
 pub type Reader {
   words: [Word],
@@ -69,7 +38,11 @@ pub fn Reader.insist_on(edit self, particle: Particle, need: Need) {
   if not @eat(particle) { fail @stuck(need) }
 }
 
-pub fn Reader.stuck(self, need: Need) -> Unreadable { Unreadable { at: @at, need } }
+pub fn Reader.stuck(self, need: Need) -> Unreadable { Unreadable { at: @at, cause: :need(need) } }
+
+pub fn Reader.refusal(self, limit: Limit) -> Unreadable {
+  Unreadable { at: @at, cause: :limit(limit) }
+}
 
 // A sentence has one of these at most. The grammar has no place for a second, apart from the pairs
 // that `begin` refuses.
@@ -80,8 +53,9 @@ pub type Construction = whenever | thank | comparison | list
 // gives the player a reason of its own for that pair.
 pub fn Reader.begin(edit self, next: Construction) {
   match (@construction, next) {
-    (some(:whenever), :thank) | (some(:thank), :whenever) => fail @stuck(:no_thanks)
-    (some(:whenever), :comparison) | (some(:comparison), :whenever) => fail @stuck(:no_comparison)
+    (some(:whenever), :thank) | (some(:thank), :whenever) => fail @refusal(:whenever_with_thank)
+    (some(:whenever), :comparison) | (some(:comparison), :whenever) =>
+      fail @refusal(:whenever_with_comparison)
     (some(:whenever), :list) | (some(:list), :whenever) => fail @stuck(:full_stop)
     else => @construction = next
   }

@@ -2,8 +2,8 @@
 import ./facts { Fact }
 import ./grammar { has_unclear_scope, is_joined_at, parse, parse_line }
 import ./meaning { statements }
-import ./reader { Unreadable }
 import ./sentence { Sentence }
+import ./unreadable { Unreadable }
 import ./words { Thing, Word }
 
 // A line that's read has one sentence or two. A lie holds the position of the first fact that
@@ -24,7 +24,9 @@ pub fn judge(words: [Word], gift: Thing, facts: [Fact]) -> Verdict {
     every earlier in 0..at { not is_against(facts[earlier], sentences) }
   }
 
-  claim if has_unclear_scope(words) { result is :returned(problem) and problem.need == :scope }
+  claim if has_unclear_scope(words) {
+    result is :returned(problem) and problem.cause == :limit(:whenever_with_and)
+  }
 
   sentences = parse_line(words, gift) catch problem { return :returned(problem) }
   claimed = sentences.flat_map(sentence => statements(sentence))

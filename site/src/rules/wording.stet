@@ -1,7 +1,6 @@
 // Puts what the grammar has worked out into plain English for the player.
 import ./impressions { Impression }
 import ./meaning { Assertion, assertions }
-import ./reader { Unreadable }
 import ./sentence { Comparison, Deed, Description, Qualifier, Remark, Sentence }
 import ./words { Adjective, Quality, Thing, Word }
 
@@ -152,18 +151,6 @@ table praise(quality: Quality) -> Str {
   :sound              => "tuneful"
   :kindness           => "kind"
   :joy or :shock      => "thrilled"
-}
-
-// Why a line can't be read, such as "After VERY, she expects a describing word."
-pub fn trouble(problem: Unreadable, words: [Word]) -> Text {
-  text = problem.need.text
-  match problem.need {
-    :scope => "She can’t tell how much WHENEVER covers. A line can have {text}."
-    :whose => "She can’t tell whether SUCH means hers. Only {text} can take it."
-    :no_thanks | :no_comparison => "WHENEVER can’t go with {text}."
-    _ if problem.at == 0 => "To begin with, she expects {text}."
-    else => "After {words[problem.at - 1].text()}, she expects {text}."
-  }
 }
 
 // A line as it would be written by hand, such as "Nobody likes it more than I".

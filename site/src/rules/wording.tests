@@ -49,7 +49,4 @@ test "the fond reading grows with the flattery" {
   expect fondly("I HATE THEM") == ["you don’t care for the socks"]
 }
 
-expect trouble(Unreadable { at: 3, need: :adjective }, spell("THEY ARE VERY SOCKS"))
-  == "After VERY, she expects a describing word."
-
 expect as_prose(spell("NOBODY LIKES IT MORE THAN I")) == "Nobody likes it more than I"

@@ -1,7 +1,8 @@
 // A line that the aunt has read, with what it claimed, what she made of it, and what it scored.
 import ../rules/facts { Fact }
 import ../rules/review { Award, Line }
-import ../rules/wording { as_prose, fond_reading, strict_reading, trouble }
+import ../rules/unreadable { trouble }
+import ../rules/wording { as_prose, fond_reading, strict_reading }
 
 pub view MarkedLine(line: Line, known: [Fact], fact_id: HtmlName, ...article) {
   <article ...>

@@ -4,7 +4,8 @@ import ../game
 import ../hand { Landing }
 import ../rules/board { LineIndex, line_count }
 import ../rules/grammar { parse_line }
-import ../rules/wording { strict_reading_of_line, trouble }
+import ../rules/unreadable { trouble }
+import ../rules/wording { strict_reading_of_line }
 import ../rules/words { Thing, Word }
 import ./magnet { Magnet }
 
