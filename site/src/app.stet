@@ -1,4 +1,6 @@
-import ./game
+import ./chosen
+import ./drafts
+import ./posting
 import ./progress
 import ./recital
 import ./rules/records
@@ -16,7 +18,7 @@ import ./hand
 with Speaker = BrowserSpeaker {}
 
 // No handler enters a score except by posting the note.
-claim never uses records.Records.enter except [game.post]
+claim never uses records.Records.enter except [posting.post]
 
 // Hearts once won are kept. Only these four functions save anything, each in its own slot, and
 // `progress.record` can only raise a score. Don't list a control here, as it could then save
@@ -24,8 +26,8 @@ claim never uses records.Records.enter except [game.post]
 claim never uses Storage except [
   Storage.get,
   progress.record,
-  game.save_choice,
-  game.save_draft,
+  chosen.save,
+  drafts.save,
   voice.save_muted,
 ]
 

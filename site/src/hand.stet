@@ -2,8 +2,9 @@
 import browser
 import page
 import extra/sortable/dragging { Point }
-import ./game
+import ./chosen
 import ./rules/board { LineIndex, line_count }
+import ./writing
 
 pub type Landing = tray | line(LineIndex, before: Size?)
 
@@ -31,8 +32,8 @@ fn aim() { @landing = landing_at(@drag.pointer) }
 fn drop() {
   aim()
   match (@held, @landing) {
-    (some(magnet), some(:line(line, before))) => game.place(magnet, line, before: before)
-    (some(magnet), some(:tray)) => game.put_back(magnet)
+    (some(magnet), some(:line(line, before))) => writing.place(magnet, line, before: before)
+    (some(magnet), some(:tray)) => writing.put_back(magnet)
     else => {}
   }
 
@@ -47,7 +48,7 @@ pub fn let_go() {
 
 // The magnet in hand belongs to one present's tray, and a second finger could choose another.
 task let_go_between_presents {
-  restart on game.round
+  restart on chosen.present.id
 
   let_go()
 }
@@ -70,8 +71,8 @@ fn is_over(selector: Str, point: Point) -> Bool {
 // The first magnet that follows the point in reading order. A long sentence wraps, so this goes by
 // the row that's nearest to the point.
 fn magnet_after(point: Point, line: LineIndex) -> Size? {
-  boxes =
-    game.magnets.magnets_on(line).filter_map(magnet => (magnet, try page.rect("#placed-{magnet}")))
+  boxes = writing.magnets.magnets_on(line)
+    .filter_map(magnet => (magnet, try page.rect("#placed-{magnet}")))
   (_, nearest) = try boxes.min_by(((_, box)) => (box.y + box.height / 2.0 - point.y).abs())
 
   for (magnet, box) in boxes {
@@ -88,14 +89,14 @@ pub fn nudge(magnet: Size, event: KeyEvent) {
   // These are the browser's shortcuts, such as Back.
   if event.alt or event.ctrl or event.meta { return }
 
-  line = game.magnets.line_of(magnet) else return
-  row = game.magnets.magnets_on(line)
+  line = writing.magnets.line_of(magnet) else return
+  row = writing.magnets.magnets_on(line)
   at = row.find(magnet) else return
   match event.key {
-    "ArrowLeft" => if at > 0 { game.place(magnet, line, before: row[at - 1]) }
-    "ArrowRight" => game.place(magnet, line, before: row.get(at + 2))
-    "ArrowUp" => if line > 0 { game.place(magnet, line - 1) }
-    "ArrowDown" => if line + 1 < line_count { game.place(magnet, line + 1) }
+    "ArrowLeft" => if at > 0 { writing.place(magnet, line, before: row[at - 1]) }
+    "ArrowRight" => writing.place(magnet, line, before: row.get(at + 2))
+    "ArrowUp" => if line > 0 { writing.place(magnet, line - 1) }
+    "ArrowDown" => if line + 1 < line_count { writing.place(magnet, line + 1) }
     else => return
   }
 

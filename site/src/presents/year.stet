@@ -22,6 +22,8 @@ pub const presents: List<Present> = [
   more_socks.parcel,
 ]
 
+pub fn present_with(id: Str) -> read Present? { presents.first_where(one => one.id == id) }
+
 // This is none for the year's last present.
 pub fn id_after(present: Present) -> Text? {
   at = presents.find_where(one => one.id == present.id) else panic("{present.id} isn't in the year")

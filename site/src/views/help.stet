@@ -1,7 +1,7 @@
 // The rules, and hints for the present in hand.
 import icons { Icon }
 import widgets/dialog
-import ../game
+import ../chosen
 import ../rules/wording { as_prose }
 
 type Leaflet = hints | rules
@@ -34,7 +34,7 @@ view Sheet(title: Str, children: view(), on.close) {
 }
 
 view Hints() {
-  for hope in game.present.hopes key hope.wish {
+  for hope in chosen.present.hopes key hope.wish {
     <details>
       <summary>"To suggest {hope.wish}"</summary>
       <p>{hope.hint}</p>
@@ -42,7 +42,7 @@ view Hints() {
   }
   <details>
     <summary>"A whole note that earns three hearts"</summary>
-    <p class="answer">{game.present.answer.map(line => "{as_prose(line)}.").join(" ")}</p>
+    <p class="answer">{chosen.present.answer.map(line => "{as_prose(line)}.").join(" ")}</p>
   </details>
 }
 

@@ -1,6 +1,6 @@
-import ../game
 import ../hand
 import ../rules/words { Word }
+import ../writing
 
 // Magnets are tinted by their part of speech, so that the tray is quick to search.
 fn tint(word: Word) -> Literal {
@@ -23,7 +23,7 @@ pub view Magnet(word: Word, ...button) {
 
 pub view MagnetInHand() {
   at = hand.held else return
-  word = game.magnets.tray.get(at) else return
+  word = writing.magnets.tray.get(at) else return
 
   <div
     class="magnet in-hand"

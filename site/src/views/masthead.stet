@@ -1,7 +1,8 @@
 // The title, and the shelf from which a present is chosen.
-import ../game
+import ../chosen
 import ../presents/year { presents }
 import ../progress
+import ../writing
 import ./hearts { Hearts }
 
 const title = "Thank You for the Socks"
@@ -21,8 +22,8 @@ pub view Masthead() {
           id="open-{present.id}"
           class="plain"
           title={present.name}
-          aria-current={present.id == game.present.id}
-          on.click={game.open(present.id)}
+          aria-current={present.id == chosen.present.id}
+          on.click={writing.open_present(present.id)}
         >
           <img src="/presents/{present.id}.svg" alt={present.name}/>
           <Hearts count={progress.hearts(present)}/>

@@ -1,12 +1,16 @@
 import browser
 import icons { Icon }
-import ../game
+import ../chosen
 import ../hand { Landing }
+import ../posting
+import ../presents/year { presents }
 import ../rules/board { LineIndex, line_count }
 import ../rules/grammar { parse_line }
 import ../rules/unreadable { trouble }
 import ../rules/wording { strict_reading_of_line }
 import ../rules/words { Thing, Word }
+import ../undo
+import ../writing
 import ./magnet { Magnet }
 
 pub view Note() {
@@ -18,8 +22,8 @@ pub view Note() {
       <button
         type="button"
         class="primary"
-        disabled={game.magnets.placed.is_empty()}
-        on.click={game.post()}
+        disabled={writing.magnets.placed.is_empty()}
+        on.click={posting.post()}
       >
         <Icon name={icons.mail}/>"Post the note"
       </button>
@@ -27,31 +31,31 @@ pub view Note() {
   </section>
 }
 
-live prompt = if game.round == 0 and game.magnets.placed.is_empty() {
+live prompt = if chosen.present.id == presents[0].id and writing.magnets.placed.is_empty() {
   "Tap or drag the magnets. Try THANK YOU FOR THE SOCKS."
 } else {
   "Tap or drag magnets to make a sentence."
 }
 
 view Line(line: LineIndex) {
-  live on_line = game.magnets.words_on(line)
-  live is_active = game.active_line == line
+  live on_line = writing.magnets.words_on(line)
+  live is_active = writing.active_line == line
   live has_caret = if hand.held is none {
     @is_active
   } else {
     hand.landing == Landing.line(line, none)
   }
 
-  live gloss = gloss_of(@on_line, game.present.gift)
-  live awaited = game.undo_waits_for(line).map(word => word.text())
+  live gloss = gloss_of(@on_line, chosen.present.gift)
+  live awaited = undo.waits_for(line).map(word => word.text())
 
   fn clear() {
-    game.clear_line(line)
+    undo.clear_line(line)
     Window.focus("undo-{line}")
   }
 
-  fn undo() {
-    if game.undo_clear(line) { Window.focus("clear-{line}") }
+  fn undo_clear() {
+    if undo.restore_line(line) { Window.focus("clear-{line}") }
   }
 
   <div
@@ -63,14 +67,14 @@ view Line(line: LineIndex) {
     tabindex="-1"
   >
     <div class="magnets">
-      for at in game.magnets.magnets_on(line) {
+      for at in writing.magnets.magnets_on(line) {
         <Magnet
-          word={game.magnets.tray[at]}
+          word={writing.magnets.tray[at]}
           id="placed-{at}"
           class="placed"
           class.lifted={hand.held == at}
           class.making-room={hand.landing == Landing.line(line, at)}
-          on.click={game.put_back(at)}
+          on.click={writing.put_back(at)}
           on.pointerdown={hand.press(at, event)}
           on.keydown={hand.nudge(at, event)}
         />
@@ -81,7 +85,7 @@ view Line(line: LineIndex) {
         class.showing={@has_caret}
         aria-label="Write sentence {line + 1}"
         aria-pressed={@is_active}
-        on.click={game.choose_line(line)}
+        on.click={writing.choose_line(line)}
       >
         if @is_active and @on_line.is_empty() { {@prompt} }
       </button>
@@ -96,7 +100,7 @@ view Line(line: LineIndex) {
       >
         <Icon name={icons.x}/>
       </button>
-    } else if game.offers_undo(line) {
+    } else if undo.is_offered(line) {
       <button
         type="button"
         id="undo-{line}"
@@ -104,7 +108,7 @@ view Line(line: LineIndex) {
         aria-label="Undo clearing sentence {line + 1}"
         aria-disabled={not @awaited.is_empty()}
         aria-describedby="gloss-{line}"
-        on.click={undo()}
+        on.click={undo_clear()}
       >
         "Undo"
       </button>
@@ -112,7 +116,7 @@ view Line(line: LineIndex) {
     <p id="gloss-{line}" class="gloss" class.readable={@gloss.is_readable} aria-live="polite">
       {@gloss.text}
       if not @awaited.is_empty() { "To undo, first take back {@awaited.join(", ")}." }
-      if game.exposed_lie(line) is some(fact) {
+      if posting.exposed_lie(line) is some(fact) {
         <strong>" That contradicts fact {fact + 1}."</strong>
       }
     </p>

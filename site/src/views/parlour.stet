@@ -1,12 +1,12 @@
 // The aunt's parlour, where she reads the note aloud and each line is marked.
 import icons { Icon }
 import widgets/dialog
-import ../game
 import ../presents/year { id_after, presents }
 import ../progress
 import ../recital { Recital }
 import ../rules/review { Outcome, score_for }
 import ../voice
+import ../writing
 import ./aunt { Aunt }
 import ./hearts { Hearts }
 import ./marks { MarkedLine }
@@ -103,7 +103,7 @@ view Result(outcome: Outcome, score: Int, par: Int) {
 view Buttons(is_over: Bool, next_id: Text?) {
   fn move_on(id: Str) {
     recital.close()
-    game.open(id)
+    writing.open_present(id)
     Window.scroll_to("masthead")
   }
 

@@ -1,25 +1,25 @@
 // The snapshots on the fridge door.
-import ../game
+import ../chosen
 import ../progress
 import ./aunt { Aunt }
 import ./reactions { mood_after }
 
 pub view Gift() {
-  <section class="gift" aria-label="The present" key={game.present.id}>
+  <section class="gift" aria-label="The present" key={chosen.present.id}>
     <figure class="pinned">
-      <img src="/presents/{game.present.id}.svg" alt=""/>
-      <figcaption>{game.present.name}</figcaption>
+      <img src="/presents/{chosen.present.id}.svg" alt=""/>
+      <figcaption>{chosen.present.name}</figcaption>
     </figure>
     <div class="tag">
-      <h2 class="caption">{game.present.occasion}</h2>
-      <p>{game.present.tag}</p>
+      <h2 class="caption">{chosen.present.occasion}</h2>
+      <p>{chosen.present.tag}</p>
     </div>
   </section>
 }
 
 // She looks as she did after your best note about this present.
 pub view Portrait() {
-  live mood = progress.best_outcome(game.present).map(mood_after) else :expectant
+  live mood = progress.best_outcome(chosen.present).map(mood_after) else :expectant
 
   <figure class="portrait pinned">
     <div class="wallpaper"><Aunt mood={@mood}/></div>

@@ -1,28 +1,30 @@
 import browser
-import ../game
+import ../chosen
 import ../hand
 import ../rules/grammar { fits_so_far }
+import ../writing
 import ./magnet { Magnet }
 
 // A magnet that's in use leaves its ghost behind, so that the others stay where the hand expects.
 pub view Tray() {
-  live so_far = game.magnets.words_on(game.active_line)
-  live fitting = game.magnets.tray.map(word => fits_so_far(@so_far + [word], game.present.gift))
+  live so_far = writing.magnets.words_on(writing.active_line)
+  live fitting =
+    writing.magnets.tray.map(word => fits_so_far(@so_far + [word], chosen.present.gift))
 
   <section id="tray" aria-label="Tray of magnets">
-    for at, word in game.magnets.tray key at {
-      is_used = game.magnets.line_of(at) is not none
+    for at, word in writing.magnets.tray key at {
+      is_used = writing.magnets.line_of(at) is not none
       <Magnet
         word={word}
         id="spare-{at}"
         class.fits={@fitting[at] and not is_used}
         aria-disabled={is_used}
         class.lifted={hand.held == at}
-        on.click={await staying_put(() => game.pick(at))}
+        on.click={await staying_put(() => writing.pick(at))}
         on.pointerdown={if not is_used { hand.press(at, event) }}
       />
     }
-    <button type="button" class="next" on.click={await staying_put(() => game.next_line())}>
+    <button type="button" class="next" on.click={await staying_put(() => writing.next_line())}>
       "Next sentence"
     </button>
     <p>"Underlined words could come next."</p>

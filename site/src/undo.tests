@@ -9,7 +9,7 @@ fn clear(sentence: Int) -> Text { "Clear sentence {sentence}" }
 
 fn undo(sentence: Int) -> Text { "Undo clearing sentence {sentence}" }
 
-fn offers(tab: BrowserTab) -> List<Int> {
+fn offered(tab: BrowserTab) -> List<Int> {
   [1, 2, 3, 4].filter(sentence => tab.is_visible(undo(sentence)))
 }
 
@@ -33,13 +33,13 @@ test "Clear sends a line's magnets to the tray, and Undo brings them back" {
   tap_out(tab, "THANK YOU FOR THE SOCKS")
   tab.click(clear(1))
   expect tab.count(css(`#tray [aria-disabled="true"]`)) == 0
-  expect offers(tab) == [1] and tab.texts(css(".undo")) == ["Undo"]
+  expect offered(tab) == [1] and tab.texts(css(".undo")) == ["Undo"]
   expect not tab.is_visible(clear(1)) and tab.is_disabled("Post the note")
 
   tab.click(undo(1))
   expect lines(tab) == ["THANK YOU FOR THE SOCKS", "", "", ""]
   expect tab.count(css(`#tray [aria-disabled="true"]`)) == 5
-  expect offers(tab) == [] and tab.is_visible(clear(1))
+  expect offered(tab) == [] and tab.is_visible(clear(1))
   post_and_return(tab)
   expect has_best(tab, 2)
 }
@@ -51,9 +51,9 @@ test "each line remembers its own Clear, and they can be undone in either order"
   write(tab, ["THANK YOU", "THEY ARE QUITE WARM", "I HAVE NEVER SEEN SUCH SOCKS"])
   tab.click(clear(1))
   tab.click(clear(3))
-  expect offers(tab) == [1, 3]
+  expect offered(tab) == [1, 3]
   tab.click(undo(first))
-  expect offers(tab) == [second]
+  expect offered(tab) == [second]
   tab.click(undo(second))
   expect lines(tab) == ["THANK YOU", "THEY ARE QUITE WARM", "I HAVE NEVER SEEN SUCH SOCKS", ""]
   post_and_return(tab)
@@ -83,14 +83,14 @@ test "a magnet on the line ends the offer for good, and taking it back makes no 
   tab.click(clear(1))
   tap_out(tab, "KIND")
   tab.click(placed("KIND"))
-  expect offers(tab) == []
+  expect offered(tab) == []
 
   tap_out(tab, "THEY ARE WARM")
   tab.click(clear(1))
   tab.click(undo(1))
   expect line(tab, 0) == "THEY ARE WARM"
   for word in ["THEY", "ARE", "WARM"] { tab.click(placed(word)) }
-  expect offers(tab) == []
+  expect offered(tab) == []
 }
 
 test "an offer outlasts a visit to another present, but not a reload" {
@@ -98,7 +98,7 @@ test "an offer outlasts a visit to another present, but not a reload" {
   tap_out(tab, "THANK YOU")
   tab.click(clear(1))
   tab.click(css("#open-cake"))
-  expect offers(tab) == []
+  expect offered(tab) == []
   tab.click(css("#open-socks"))
   tab.click(undo(1))
   expect line(tab, 0) == "THANK YOU"
@@ -107,7 +107,7 @@ test "an offer outlasts a visit to another present, but not a reload" {
 
   tab.click(clear(1))
   tab.reload()
-  expect line(tab, 0) == "" and offers(tab) == []
+  expect line(tab, 0) == "" and offered(tab) == []
 }
 
 test "a lie and an unreadable line come back as they were" {
@@ -204,7 +204,7 @@ test "a magnet that's dragged or nudged onto a line ends its offer, and no other
   tab.drag(css("#tray .magnet", text: "KIND"), css("#line-0"))
   tab.press_in(placed("KIND"), "down")
   tab.click(placed("KIND"))
-  expect offers(tab) == [3]
+  expect offered(tab) == [3]
 }
 
 test "two presents keep their own offers on the same line, and Undo changes only its own draft" {
@@ -228,7 +228,7 @@ test "another tab isn't offered Undo, and what it writes on another line is kept
   (one, other) = (open_tab("/"), open_tab("/"))
   tap_out(one, "THANK YOU")
   one.click(clear(1))
-  expect offers(other) == []
+  expect offered(other) == []
   other.click("Write sentence 2")
   tap_out(other, "I LOVE YOU")
   one.click(undo(1))
@@ -241,7 +241,7 @@ test "a magnet that another tab puts on the line ends the offer, even once it's 
   one.click(clear(1))
   tap_out(other, "KIND")
   other.click(each(placed("KIND"), clear(1)))
-  expect line(one, 0) == "" and offers(one) == []
+  expect line(one, 0) == "" and offered(one) == []
 }
 
 test "a hidden tab's offer ends too, even once it has gone on to another present" {
@@ -256,7 +256,7 @@ test "a hidden tab's offer ends too, even once it has gone on to another present
 
   one.show()
   one.click(css("#open-socks"))
-  expect line(one, 0) == "" and offers(one) == []
+  expect line(one, 0) == "" and offered(one) == []
 }
 
 // THANK is the tray's magnet 10, and KIND is 17.
@@ -274,6 +274,15 @@ test "Undo keeps what another tab saved while this one wasn't listening" {
   tab.show()
   tab.click(undo(1))
   expect line(tab, 0) == first and line(tab, 1) == second
+}
+
+test "a magnet that this tab missed ends the offer at its next save, which can make a new one" {
+  tab = open_tab("/")
+  write(tab, ["THANK YOU", "THEY"])
+  tab.click(clear(1))
+  tab.store(:local, "drafts", `{"layouts":{"socks":[[17],[4],[],[]]}}`, is_heard: false)
+  tab.click(clear(2))
+  expect offered(tab) == [2]
 }
 
 test "Undo works when nothing can be saved" {
