@@ -27,6 +27,7 @@ import ./facts { Tense }
 import ./reader { Person, Reader, Subject }
 import ./sentence { Comparison, Deed, Description, Extent, Frequency, Remark, Sentence }
 import ./unreadable { Need, Unreadable }
+import ./uses { can_follow_whenever }
 import ./words { Form, Particle, Thing, Verb, Word }
 
 // Reads a line as one sentence, or as two that AND joins.
@@ -353,7 +354,7 @@ fn read_condition(edit reader: Reader) -> Deed? {
   reader.advance()
   reader.insist_on(:i, :use_of_gift)
   some(:verb(verb, form)) = reader.peek() else fail reader.stuck(:use_of_gift)
-  if verb is not (:wear | :taste | :play | :read) { fail reader.stuck(:use_of_gift) }
+  if not can_follow_whenever(verb) { fail reader.stuck(:use_of_gift) }
   if verb.spelling(form) != verb.base { fail reader.stuck(:other_form) }
   reader.advance()
 

@@ -109,6 +109,11 @@ test "WHENEVER takes a use of the present" {
   }
 }
 
+test "just four verbs can follow WHENEVER I" {
+  taken = Verb.all.filter(verb => fits_so_far(spell("WHENEVER I {magnet_for(verb, :base)}"), :cake))
+  expect taken == [:wear, :taste, :play, :read]
+}
+
 test "READ is both a base form and a participle" {
   _ = parse(spell("I READ THEM"), :poems)
   _ = parse(spell("I HAVE READ THEM"), :poems)

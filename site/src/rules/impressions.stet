@@ -1,5 +1,6 @@
 // What the aunt takes a sentence to mean. She never looks at the facts for this, only at the words.
 import ./sentence { Comparison, Deed, Description, Remark, Sentence, Strength }
+import ./uses { is_misuse, is_way_to_use }
 import ./words { Quality, Thing, Verb }
 
 // Something that she cares about.
@@ -149,29 +150,18 @@ fn hear_thanks(deed: Deed, reason: Thing?) -> Impression? {
   }
 }
 
-table is_way_to_use(verb: Verb, gift: Thing) -> Bool {
-  :wear                             | :socks or :cardigan or :perfume => true
-  :taste or :finish                 | :cake                           => true
-  :read or :stop_reading or :finish | :poems                          => true
-  :play                             | :bagpipes                       => true
-  _                                 | _                               => false
-}
-
 fn deed_theme(deed: Deed) -> Theme? {
   thing = deed.thing
-  if not thing.is_dear() { return none }
-  is_use =
-    thing.role == :gift and deed.verb is (:wear | :taste | :finish | :play | :read | :stop_reading)
-  if is_use and not is_way_to_use(deed.verb, thing) { return none }
+  if not thing.is_dear() or is_misuse(deed.verb, thing) { return none }
   if deed.who.role == :bystander { return :popularity(thing) }
   if deed.who != :me { return none }
+  if is_way_to_use(deed.verb, thing) { return :use(thing) }
 
   match deed.verb {
     :like | :love | :hate | :tire_of => :fondness(thing)
     :think_of | :talk_about => :thoughts(thing)
     :forget if thing == :aunt => :thoughts(thing)
     :keep | :forget if thing.role == :gift => :keepsake(thing)
-    _ if is_use => :use(thing)
     :praise => virtue(thing, :wit)
     else => none
   }
