@@ -146,7 +146,7 @@ test "what the page says that a sentence claims is just what it's judged on" {
 fn is_denial(remark: Remark) -> Bool {
   match remark {
     :description(description) | :likeness(description, _) => description.is_negated
-    :deed(deed) | :preference(deed, _) | :thanks(deed, _) | :generality(deed, _) =>
+    :deed(deed) | :preference(deed, _) | :thanking(deed, _) | :generality(deed, _) =>
       deed.is_negated()
   }
 }

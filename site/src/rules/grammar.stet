@@ -267,7 +267,7 @@ fn read_deed(edit reader: Reader, opening: Opening) -> Remark {
   var deed = opening.done_to(reader.object())
   if opening.allows_late_habit() and (reader.sees(:often) or reader.sees(:always)) {
     deed.frequency = read_habit(edit reader)
-    return if deed.verb == :thank { :thanks(deed, none) } else { :deed(deed) }
+    return if deed.verb == :thank { :thanking(deed, none) } else { :deed(deed) }
   }
 
   read_ending(edit reader, deed)
@@ -322,7 +322,7 @@ fn read_extent(edit reader: Reader, deed: Deed) -> Extent {
 fn read_ending(edit reader: Reader, so_far: Deed) -> Remark {
   deed = Deed { ..so_far, extent: read_extent(edit reader, so_far) }
   if deed.verb == :thank {
-    return :thanks(deed, if reader.eat(:for) { reader.object() } else { none })
+    return :thanking(deed, if reader.eat(:for) { reader.object() } else { none })
   }
 
   is_comparable = deed.verb.is_feeling() and deed.extent == :unstated

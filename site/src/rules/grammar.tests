@@ -49,7 +49,7 @@ test "outside the past tense, an object with SUCH is hers after a feeling or THA
 test "in the past tense, every verb takes SUCH to mean others" {
   for verb in Verb.all {
     sentence = read_socks("I HAVE {magnet_for(verb, :participle)} SUCH SOCKS")
-    expect sentence.remark is (:deed(deed) | :thanks(deed, _)) and deed.tense == :precedent
+    expect sentence.remark is (:deed(deed) | :thanking(deed, _)) and deed.tense == :precedent
   }
 }
 
@@ -85,7 +85,7 @@ test "every adjective is kept, wherever it stands" {
 
 test "thanks need no subject" {
   thanks = Deed { who: :me, verb: :thank, thing: :aunt, extent: :very_much }
-  expect read_socks("THANK YOU VERY MUCH FOR THEM").remark == :thanks(thanks, Thing.socks)
+  expect read_socks("THANK YOU VERY MUCH FOR THEM").remark == :thanking(thanks, Thing.socks)
   expect read_socks("I THANK YOU") == read_socks("THANK YOU")
 }
 

@@ -5,7 +5,7 @@ import ./words { Quality, Thing, Verb }
 
 // Something that she cares about.
 pub type Theme =
-  | thanks
+  | gratitude
   | virtue(Thing, Quality)
   | fondness(Thing)
   | popularity(Thing)
@@ -41,7 +41,7 @@ fn hear(remark: Remark) -> Impression? {
     :deed(deed) if deed.tense == :precedent => hear_precedent(deed)
     :deed(deed) => Impression { theme: try deed_theme(deed), flattery: deed_flattery(deed) }
     :preference(deed, comparison) => hear_preference(deed, comparison)
-    :thanks(deed, reason) => hear_thanks(deed, reason)
+    :thanking(deed, reason) => hear_thanking(deed, reason)
     :generality(deed, _) => Impression {
       theme: try deed_theme(deed),
       flattery: deed_flattery(deed),
@@ -140,12 +140,12 @@ fn hear_precedent(deed: Deed) -> Impression? {
   Impression { theme: try virtue(deed.thing, quality), flattery }
 }
 
-fn hear_thanks(deed: Deed, reason: Thing?) -> Impression? {
+fn hear_thanking(deed: Deed, reason: Thing?) -> Impression? {
   if deed.who != :me or deed.thing != :aunt { return none }
   flattery = deed_flattery(deed)
   says_what_for = flattery > 0 and reason?.role == :gift
   Impression {
-    theme: :thanks,
+    theme: :gratitude,
     flattery: if says_what_for { min(flattery + 1, 3) } else { flattery },
   }
 }

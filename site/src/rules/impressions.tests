@@ -15,12 +15,12 @@ test "she hears the highest praise in sentences that hold none" {
 }
 
 test "fuller thanks please her more" {
-  expect heard("THANK YOU") == [(:thanks, 1)]
-  expect heard("THANK YOU FOR THE DOG") == [(:thanks, 1)]
-  expect heard("THANK YOU FOR THE SOCKS") == [(:thanks, 2)]
-  expect heard("THANK YOU VERY MUCH FOR THEM") == [(:thanks, 3)]
-  expect heard("I CANNOT THANK YOU ENOUGH FOR THEM") == [(:thanks, 3)]
-  expect heard("I CANNOT THANK YOU FOR THEM") == [(:thanks, -2)]
+  expect heard("THANK YOU") == [(:gratitude, 1)]
+  expect heard("THANK YOU FOR THE DOG") == [(:gratitude, 1)]
+  expect heard("THANK YOU FOR THE SOCKS") == [(:gratitude, 2)]
+  expect heard("THANK YOU VERY MUCH FOR THEM") == [(:gratitude, 3)]
+  expect heard("I CANNOT THANK YOU ENOUGH FOR THEM") == [(:gratitude, 3)]
+  expect heard("I CANNOT THANK YOU FOR THEM") == [(:gratitude, -2)]
 }
 
 test "denying a fault is faint praise, and the blunt truth is an insult" {

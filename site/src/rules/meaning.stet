@@ -26,7 +26,7 @@ pub fn assertions(sentence: Sentence) -> List<Assertion> {
 pub fn statements(sentence: Sentence) -> List<Statement> {
   // Your own thanks to her, and generalities, give a fact nothing to contradict but their asides.
   // Every other sentence does.
-  spec thanks_her = sentence.remark is :thanks(deed, _)
+  spec thanks_her = sentence.remark is :thanking(deed, _)
     and deed.who == :me
     and deed.thing == :aunt
     and (deed.frequency is not (:not | :never) or deed.extent == :enough)
@@ -51,8 +51,8 @@ fn statement(remark: Remark, condition: Deed?) -> Statement? {
   match remark {
     :generality(_, _) => none
     :description(description) => provided(description_bound(description), condition)
-    :deed(deed) | :thanks(deed, none) => provided(deed_bound(deed), condition)
-    :thanks(deed, some(reason)) => {
+    :deed(deed) | :thanking(deed, none) => provided(deed_bound(deed), condition)
+    :thanking(deed, some(reason)) => {
       // Whoever never thanks her for the socks may still thank her for something else.
       topic = Topic.thanking_for(deed.who, deed.thing, reason, deed.tense)
       provided(Bound { ..deed_bound(deed), topic }, condition)

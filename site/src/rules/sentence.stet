@@ -6,14 +6,14 @@ import ./words { Adjective, Thing, Verb }
 // condition is that I wear them, and it's an aside that they're warm.
 pub data Sentence { remark: Remark, condition: Deed?, asides: List<Description> }
 
-// Any sentence with THANK is read as `thanks`, though `is_thanks` holds for only some of them.
+// A `thanking` is any remark whose verb is THANK, even I NEVER THANK YOU.
 // A `generality`, such as I LOVE WARM SOCKS, is about a sort of thing and not the thing itself.
 pub type Remark =
   | description(Description)
   | likeness(Description, Comparison)
   | deed(Deed)
   | preference(Deed, Comparison)
-  | thanks(Deed, reason: Thing?)
+  | thanking(Deed, reason: Thing?)
   | generality(Deed, List<Qualifier>)
 
 pub table Degree | level: Strength {
@@ -76,23 +76,24 @@ pub fn Deed.strength(self) -> Strength {
   }
 }
 
-// Whether the writer is thanking her by saying it. I CANNOT THANK YOU ENOUGH is no refusal.
+// Thanks are a thanking that's done just by saying it, from the writer to her, and so they claim
+// nothing. I CANNOT THANK YOU ENOUGH is no refusal.
 pub fn Remark.is_thanks(self) -> Bool {
-  :thanks(deed, _) = self else return false
+  :thanking(deed, _) = self else return false
   deed.who == :me and deed.thing == :aunt and (not deed.is_negated() or deed.extent == :enough)
 }
 
 pub fn Remark.subject(self) -> Thing {
   match self {
     :description(description) | :likeness(description, _) => description.thing
-    :deed(deed) | :preference(deed, _) | :thanks(deed, _) | :generality(deed, _) => deed.who
+    :deed(deed) | :preference(deed, _) | :thanking(deed, _) | :generality(deed, _) => deed.who
   }
 }
 
 pub fn Remark.rival(self) -> Thing? {
   match self {
     :likeness(_, comparison) | :preference(_, comparison) => comparison.rival
-    :description(_) | :deed(_) | :thanks(_, _) | :generality(_, _) => none
+    :description(_) | :deed(_) | :thanking(_, _) | :generality(_, _) => none
   }
 }
 
@@ -104,7 +105,7 @@ pub fn Remark.said_of(self, who: Thing) -> Remark {
       :likeness(Description { ..description, thing: who }, comparison)
     :deed(deed) => :deed(Deed { ..deed, who })
     :preference(deed, comparison) => :preference(Deed { ..deed, who }, comparison)
-    :thanks(deed, reason) => :thanks(Deed { ..deed, who }, reason)
+    :thanking(deed, reason) => :thanking(Deed { ..deed, who }, reason)
     :generality(deed, qualifiers) => :generality(Deed { ..deed, who }, qualifiers)
   }
 }

@@ -26,8 +26,8 @@ fn spell_out(assertion: Assertion) -> Text {
 fn restate(remark: Remark) -> Text {
   match remark {
     :description(description) => describe(description)
-    :deed(deed) | :thanks(deed, none) => recount(deed)
-    :thanks(deed, some(reason)) => "{recount(deed)} for {reason.label}"
+    :deed(deed) | :thanking(deed, none) => recount(deed)
+    :thanking(deed, some(reason)) => "{recount(deed)} for {reason.label}"
     :generality(deed, qualifiers) => recount_of(deed, in_general(deed.thing, qualifiers))
     :likeness(description, comparison) => {
       relation = relation_words(comparison, description.is_negated)
@@ -126,7 +126,7 @@ fn with_be(thing: Thing) -> Text { "{thing.label} {agreeing(thing, "is", "are")}
 pub fn fond_reading(impression: Impression) -> Text {
   pick = Int(max(impression.flattery, 0))
   match impression.theme {
-    :thanks => "you are {["ungrateful", "polite", "grateful", "deeply grateful"][pick]}"
+    :gratitude => "you are {["ungrateful", "polite", "grateful", "deeply grateful"][pick]}"
     :virtue(thing, quality) =>
       "{with_be(thing)} {["not", "rather", "really", "wonderfully"][pick]} {praise(quality)}"
     :fondness(thing) => "you {["don’t care for", "like", "love", "adore"][pick]} {thing.label}"
