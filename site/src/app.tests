@@ -1,5 +1,5 @@
 import test_tabs { css, open_tab, role, wait }
-import ./helpers { face, line, placed, post, tap_out, write }
+import ./helpers { face, in_tray, line, placed, post_note, tap_out, write, write_and_post }
 import ./presents/year { presents }
 
 with test_tabs
@@ -18,7 +18,7 @@ test "the note says what a refusal to thank her claims, and it's no lie" {
   tab = open_tab("/")
   write(tab, ["I NEVER THANK YOU"])
   expect tab.texts(css("#line-0 .gloss")) == ["This claims: you never thank your aunt."]
-  post(tab, [])
+  post_note(tab)
   expect tab.texts(css(".remark"))
     == ["It claims you never thank your aunt", "She hears you are ungrateful (−2)"]
   expect tab.texts(css(".stamp")) == ["−2"]
@@ -27,7 +27,7 @@ test "the note says what a refusal to thank her claims, and it's no lie" {
 test "a magnet can't be used twice, until it's been put back" {
   tab = open_tab("/")
   write(tab, ["VERY"])
-  expect tab.is_disabled(css("#tray .magnet", text: "VERY"))
+  expect tab.is_disabled(in_tray("VERY"))
   tab.click(css("#line-0 .magnet"))
   tab.click("Write sentence 3")
   tap_out(tab, "VERY")
@@ -145,15 +145,15 @@ test "an empty note can't be posted" { expect open_tab("/").is_disabled("Post th
 test "the shelf keeps the hearts of the best truthful note" {
   set_time_limit(120s)
   tab = open_tab("/")
-  post(tab, ["I HAVE NEVER SEEN SUCH SOCKS", "THEY ARE QUITE WARM"])
+  write_and_post(tab, ["I HAVE NEVER SEEN SUCH SOCKS", "THEY ARE QUITE WARM"])
   tab.click("Back to the fridge")
 
   // This scores more, but has a lie in it. The one after it is truthful, but scores less.
-  post(tab, ["YOU ARE VERY KIND", "I LOVE THE SOCKS"])
+  write_and_post(tab, ["YOU ARE VERY KIND", "I LOVE THE SOCKS"])
   tab.click("Back to the fridge")
   tab.click("Clear sentence 1")
   tab.click("Clear sentence 4")
-  post(tab, [])
+  post_note(tab)
 
   tab.reload()
   expect tab.count(css("#open-socks .earned")) == 2 and tab.count(css("nav .earned")) == 2
@@ -178,7 +178,7 @@ test "a draft and a score from before the tray had its AND reopen as they were" 
   tab.reload()
   expect line(tab, 0) == "THANK YOU FOR THE CAKE"
   expect tab.count(css("#open-cake .earned")) == 3
-  expect not tab.is_disabled(css("#tray .magnet", text: "AND"))
+  expect not tab.is_disabled(in_tray("AND"))
 }
 
 test "AND is underlined after a sentence, and WHENEVER isn't once there's an AND" {
@@ -197,7 +197,7 @@ test "a lie is marked on the fridge once she has caught it, and until it's mende
   tab = open_tab("/")
   write(tab, ["THEY ARE VERY WARM"])
   expect tab.count(css(".contradicted")) == 0
-  post(tab, [])
+  post_note(tab)
   tab.click("Back to the fridge")
   expect tab.texts(css(".contradicted")) == ["They are quite warm, but not very."]
   expect tab.texts(css("#line-0 strong")) == ["That contradicts fact 2."]
@@ -208,7 +208,7 @@ test "a lie is marked on the fridge once she has caught it, and until it's mende
 test "a lie's mark follows its words, stays with its present, and is gone after a reload" {
   set_time_limit(120s)
   tab = open_tab("/")
-  post(tab, ["THEY ARE LOVELY"])
+  write_and_post(tab, ["THEY ARE LOVELY"])
   tab.click("Back to the fridge")
   tab.click("Clear sentence 1")
   tab.click("Write sentence 3")
@@ -231,7 +231,7 @@ test "the whole year can be played for every heart" {
       write(tab, [sentence.map(word => word.text().replace(" ", "_")).join(" ")])
     }
 
-    post(tab, [])
+    post_note(tab)
     expect face(tab) == "overjoyed"
     expect tab.count(css("dialog aside")) == (if at == 7 { 1 } else { 0 })
   }
@@ -253,11 +253,11 @@ test "two tabs that post at once each add their hearts, and a lie takes none awa
   write(one, ["I HAVE NEVER SEEN SUCH SOCKS"])
   one.click("Post the note")
   other.click(css("#open-cake"))
-  post(other, ["THE DOG LOVES IT VERY MUCH"])
+  write_and_post(other, ["THE DOG LOVES IT VERY MUCH"])
   other.click("Back to the fridge")
 
   // This would be worth two hearts, but for its last line.
-  post(other, ["I HAVE NEVER TASTED SUCH CAKE", "THANK YOU", "YOUR CAKE IS FRESH"])
+  write_and_post(other, ["I HAVE NEVER TASTED SUCH CAKE", "THANK YOU", "YOUR CAKE IS FRESH"])
   expect other.texts(css(".stamp")) == ["+9", "+9", "+1", "Lie"]
   for tab in [one, other] {
     tab.reload()
@@ -312,7 +312,7 @@ test "the note and the letter both say that she can't tell whose SUCH SOCKS are"
   write(tab, ["SUCH SOCKS"])
   why = "She can’t tell whether SUCH means hers. Only LIKE, LOVE, HATE, THANK or a past tense can take it."
   expect tab.texts(css("#line-0 .gloss")) == [why]
-  post(tab, ["I LOVE YOU DEARLY"])
+  write_and_post(tab, ["I LOVE YOU DEARLY"])
   expect tab.texts(css(".stamp")) == ["Returned", "+9"]
   expect tab.texts(css("#marked-0 .remark")) == ["{why} There’s no penalty."]
   expect tab.count(css("#open-more-socks .earned")) == 1
@@ -352,7 +352,7 @@ test "the rules say to hold a magnet to drag it" {
 test "the page fits a phone, and the next present starts at its top" {
   tab = open_tab("/")
   tab.resize(360, 700)
-  post(tab, ["I HAVE NEVER SEEN SUCH QUITE WARM SOCKS"])
+  write_and_post(tab, ["I HAVE NEVER SEEN SUCH QUITE WARM SOCKS"])
   expect not tab.overflows_horizontally(css(".letter"))
   tab.click("Next present")
   wait(1s)

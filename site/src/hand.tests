@@ -1,6 +1,6 @@
-import test_tabs { BrowserTab, css, open_blank_tab, open_tab, wait }
+import test_tabs { BrowserTab, css, open_tab, wait }
 import ./helpers {
-  in_tray, line, open_phone, placed, scroll_to_bottom, scrolled, spare, tap_out, write,
+  in_tray, line, open_phone, open_screen, placed, scroll_to_bottom, scrolled, spare, tap_out, write,
 }
 
 with test_tabs
@@ -17,7 +17,7 @@ test "magnets are dragged into a sentence, along it, to another, and back to the
   tab = open_tab("/")
   tab.resize(1280, 800)
   tap_out(tab, "ARE THEY WARM")
-  carry(tab, css("#tray .magnet", text: "QUITE"), placed("WARM"))
+  carry(tab, in_tray("QUITE"), placed("WARM"))
   expect tab.texts(css(".making-room")) == ["WARM"]
   tab.pointer_up()
   carry(tab, placed("THEY"), placed("ARE"))
@@ -49,12 +49,9 @@ test "a drag changes nothing if it's cancelled, dropped in place, or dropped off
 }
 
 test "a finger can tap a magnet, or rest on it and drag it" {
-  tab = open_blank_tab()
-  tab.add_touch_screen()
-  tab.resize(1280, 800)
-  tab.visit("/")
-  tab.tap(css("#tray .magnet", text: "WARM"))
-  tab.finger_down(css("#tray .magnet", text: "VERY"), 15.0, 15.0)
+  tab = open_screen(1280, 800, is_touch: true)
+  tab.tap(in_tray("WARM"))
+  tab.finger_down(in_tray("VERY"), 15.0, 15.0)
   wait(500ms)
   tab.finger_move(css("#line-3"), 50.0, 15.0)
   tab.finger_move(placed("WARM"), 5.0, 15.0)
@@ -236,7 +233,7 @@ test "a magnet's ghost in the tray can't be tapped or dragged" {
   tab.resize(1280, 800)
   tap_out(tab, "VERY")
   tab.click("Next sentence")
-  ghost = css("#tray .magnet", text: "VERY")
+  ghost = in_tray("VERY")
   tab.point_at(ghost, 15.0, 15.0)
   tab.pointer_down()
   tab.pointer_up()
@@ -250,7 +247,7 @@ test "a magnet can be dropped on the second row of a sentence that wraps" {
   tab.resize(360, 1800)
   tap_out(tab, "I HAVE NEVER SEEN SUCH QUITE LOVELY SOCKS")
   expect tab.bounding_box(placed("SOCKS")).y > tab.bounding_box(placed("HAVE")).y + 30.0
-  carry(tab, css("#tray .magnet", text: "WARM"), placed("SOCKS"))
+  carry(tab, in_tray("WARM"), placed("SOCKS"))
   tab.pointer_up()
   expect line(tab, 0) == "I HAVE NEVER SEEN SUCH QUITE LOVELY WARM SOCKS"
 }

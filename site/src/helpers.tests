@@ -28,11 +28,17 @@ pub fn line(tab: BrowserTab, index: Int) -> Text {
   tab.texts(css("#line-{index} .magnet")).join(" ")
 }
 
-// Writes a note and posts it, and doesn't wait for it to be read aloud.
-pub fn post(tab: BrowserTab, sentences: [Str]) {
-  write(tab, sentences)
+pub fn lines(tab: BrowserTab) -> List<Text> { List.filled_by(4, index => line(tab, index)) }
+
+// Posts what's on the note, and doesn't wait for it to be read aloud.
+pub fn post_note(tab: BrowserTab) {
   tab.click("Post the note")
   tab.click("Skip to the end")
+}
+
+pub fn write_and_post(tab: BrowserTab, sentences: [Str]) {
+  write(tab, sentences)
+  post_note(tab)
 }
 
 pub fn face(tab: BrowserTab) -> Text {
@@ -43,12 +49,18 @@ pub fn placed(word: Str) -> Text { css(".placed", text: word) }
 
 pub fn in_tray(word: Str) -> Text { css("#tray .magnet", text: word) }
 
-// Opens the page on a touch screen, scrolled down to the tray.
-pub fn open_phone(width: Int, height: Int) -> BrowserTab {
+pub fn open_screen(width: Int, height: Int, is_touch: Bool = false) -> BrowserTab {
   tab = open_blank_tab()
-  tab.add_touch_screen()
+  if is_touch { tab.add_touch_screen() }
   tab.resize(width, height)
   tab.visit("/")
+  tab
+}
+
+// Opens the page on a touch screen, scrolled down to the tray. `present` is the id of one to open.
+pub fn open_phone(width: Int, height: Int, present: Str? = none) -> BrowserTab {
+  tab = open_screen(width, height, is_touch: true)
+  if present is some(id) { tab.click(css("#open-{id}")) }
   scroll_to_bottom(tab)
   tab
 }

@@ -1,10 +1,10 @@
 import test_tabs { BrowserTab, css, open_tab }
-import ./helpers { placed, post, tap_out }
+import ./helpers { in_tray, placed, post_note, tap_out, write_and_post }
 
 with test_tabs
 
 fn win_the_socks(tab: BrowserTab) {
-  post(tab, [
+  write_and_post(tab, [
     "THANK YOU FOR THE SOCKS",
     "I HAVE NEVER SEEN SUCH SOCKS",
     "THEY ARE QUITE WARM",
@@ -49,17 +49,17 @@ test "no control lowers a best score or takes a heart off the shelf" {
   tab.click("Undo clearing sentence 3")
   tab.click(placed("QUITE"))
   tab.click("Write sentence 2")
-  tab.drag(css("#tray .magnet", text: "HATE"), css("#line-1"))
+  tab.drag(in_tray("HATE"), css("#line-1"))
   tab.press_in(placed("HATE"), "right")
   tab.press("escape")
   tab.click("Next sentence")
-  post(tab, [])
+  post_note(tab)
   expect tab.texts(css(".stamp")) == ["+2", "Returned", "+3", "+3"]
   tab.click("Back to the fridge")
 
   tab.click("Clear sentence 1")
   tap_out(tab, "I LOVE THE SOCKS")
-  post(tab, [])
+  post_note(tab)
   expect tab.is_visible("Caught in a lie")
   tab.press("escape")
 
@@ -75,12 +75,12 @@ test "hearts that can't be saved yet outlast a worse note, and are saved with th
   win_the_socks(tab)
   tab.press("escape")
   tab.click("Clear sentence 2")
-  post(tab, [])
+  post_note(tab)
   tab.press("escape")
   expect_the_win_is_kept(tab)
 
   tab.set_storage_full(false)
-  post(tab, [])
+  post_note(tab)
   tab.reload()
   expect_the_win_is_kept(tab)
 }

@@ -1,5 +1,5 @@
 import test_tabs { BrowserTab, becomes_true, css, open_tab, wait }
-import ./helpers { face, line, post, spare, write }
+import ./helpers { face, line, lines, post_note, spare, write, write_and_post }
 import ./presents/year { presents }
 
 with test_tabs
@@ -92,7 +92,7 @@ test "she has replies for a repeat, an insult and a note that earns no heart" {
 
 test "a lie is shown with the fact that it contradicts, and earns nothing" {
   tab = open_tab("/")
-  post(tab, ["THEY ARE VERY WARM", "I HAVE NEVER SEEN SUCH SOCKS"])
+  write_and_post(tab, ["THEY ARE VERY WARM", "I HAVE NEVER SEEN SUCH SOCKS"])
   expect tab.texts(css(".stamp")) == ["Lie", "+9"]
   expect tab.texts(css("blockquote")) == ["Fact 2: They are quite warm, but not very."]
   expect face(tab) == "outraged"
@@ -108,7 +108,7 @@ fn is_in_sight(tab: BrowserTab, target: Str) -> Bool {
 test "on a phone, the fact against the first of four lines is in sight at the end" {
   tab = open_tab("/")
   tab.resize(375, 667)
-  post(tab, [
+  write_and_post(tab, [
     "THEY ARE VERY WARM",
     "I HAVE NEVER SEEN SUCH SOCKS",
     "THANK YOU FOR THE SOCKS",
@@ -142,7 +142,7 @@ test "the fact is in sight at the end, even if a joined lie is too long to fit w
   tab = open_tab("/")
   tab.resize(320, 568)
   tab.click(css("#open-cardigan"))
-  post(tab, [
+  write_and_post(tab, [
     "THE CARDIGAN IS NOT AS ELEGANT AS YOUR HAT AND I WILL ALWAYS LIKE IT MORE THAN THE CLOWN",
   ])
   wait(1s)
@@ -185,7 +185,7 @@ test "a lie is shown with its own present's fact, even if another tab has moved 
 
 test "the cake comes after the socks, even if another tab has opened the perfume" {
   (tab, other) = (open_tab("/"), open_tab("/"))
-  post(tab, ["I HAVE NEVER SEEN SUCH SOCKS"])
+  write_and_post(tab, ["I HAVE NEVER SEEN SUCH SOCKS"])
   other.click(css("#open-perfume"))
   tab.click("Next present")
   expect tab.texts(css(".gift figcaption")) == ["The fruit cake"]
@@ -196,7 +196,7 @@ test "the parlour shows the same, and leads to the same present, whichever anoth
   (tab, other) = (open_tab("/"), open_tab("/"))
   write(tab, ["I HAVE NEVER SEEN SUCH SOCKS"])
   for opened in presents.reversed() {
-    post(tab, [])
+    post_note(tab)
     undisturbed = tab.texts(css("dialog"))
     other.click(css("#open-{opened.id}"))
     expect tab.texts(css("dialog")) == undisturbed
@@ -213,14 +213,14 @@ test "she reads what's on the fridge, which has a magnet once even if it was sav
   layout = "[[{warm}], [{thank}, {you}, {you}], [], [{they}, {are}, {warm}]]"
   tab.store(:local, "drafts", `{"layouts": {"socks": ` + layout + "}}")
   tab.reload()
-  expect List.filled_by(4, at => line(tab, at)) == ["", "THANK YOU", "", "THEY ARE WARM"]
-  post(tab, [])
+  expect lines(tab) == ["", "THANK YOU", "", "THEY ARE WARM"]
+  post_note(tab)
   expect tab.texts(css(".sentence")) == ["Thank you.", "They are warm."]
 }
 
 test "an unreadable sentence is returned without penalty, and can be mended" {
   tab = open_tab("/")
-  post(tab, ["THEY ARE LOVELY VERY", "I HAVE NEVER SEEN SUCH SOCKS"])
+  write_and_post(tab, ["THEY ARE LOVELY VERY", "I HAVE NEVER SEEN SUCH SOCKS"])
   expect tab.texts(css(".stamp")) == ["Returned", "+9"]
   expect tab.texts(css(".tally")) == ["9 points. The next heart is at 14."]
   tab.click("Back to the fridge")
@@ -229,10 +229,10 @@ test "an unreadable sentence is returned without penalty, and can be mended" {
 
 test "the blunt truth hurts, and each thing that she hears is itemized" {
   tab = open_tab("/")
-  post(tab, ["I HATE THE SOCKS"])
+  write_and_post(tab, ["I HATE THE SOCKS"])
   expect face(tab) == "hurt"
   tab.click("Back to the fridge")
-  post(tab, ["THEY ARE WARM", "YOU ARE KIND AND LOVELY"])
+  write_and_post(tab, ["THEY ARE WARM", "YOU ARE KIND AND LOVELY"])
   expect tab.texts(css(".heard")) == [
     "She hears you don’t care for the socks (−2)",
     "She hears the socks are rather warm (+3, tripled)",
@@ -246,7 +246,7 @@ test "her reading says why a generality earned so little" {
   tab.click(css("#open-cake"))
   write(tab, ["THE DOG LOVES FRESH CAKE"])
   expect tab.texts(css("#line-0 .gloss")) == ["This claims: the dog loves fresh cake in general."]
-  post(tab, [])
+  post_note(tab)
   expect tab.texts(css(".remark")) == [
     "It claims the dog loves fresh cake in general",
     "She hears the cake is a success (+1)",
@@ -260,7 +260,7 @@ test "the note and her reading show both halves of a joined line" {
   expect tab.texts(css("#line-0 .gloss")) == [
     "This claims: first, the socks are kind; and second, nothing, since thanks are neither true nor false.",
   ]
-  post(tab, [])
+  post_note(tab)
   expect tab.texts(css(".remark")) == [
     "It claims the socks are kind",
     "She hears nothing that she cares about",
@@ -271,7 +271,7 @@ test "the note and her reading show both halves of a joined line" {
 
 test "a joined line with a lie in it is shown whole, and is marked on the fridge" {
   tab = open_tab("/")
-  post(tab, ["THEY ARE WARM AND I LOVE THE SOCKS"])
+  write_and_post(tab, ["THEY ARE WARM AND I LOVE THE SOCKS"])
   expect tab.texts(css(".remark"))
     == ["It claims the socks are warm", "It claims you love the socks"]
   expect tab.texts(css("blockquote")) == ["Fact 3: You hate them, and you haven’t worn them."]
@@ -285,7 +285,7 @@ test "she says why she returns a line with both AND and WHENEVER" {
   write(tab, ["THANK YOU AND I LOVE THEM WHENEVER I PLAY THEM"])
   reason = "She can’t tell how much WHENEVER covers. A line can have AND or WHENEVER, but not both."
   expect tab.texts(css("#line-0 .gloss")) == [reason]
-  post(tab, [])
+  post_note(tab)
   expect tab.texts(css(".stamp")) == ["Returned"]
   expect tab.texts(css(".remark")) == ["{reason} There’s no penalty."]
 }
@@ -377,7 +377,7 @@ test "she's puzzled by nonsense, but only for a moment" {
 test "a second compliment on one subject only adds what's new" {
   tab = open_tab("/")
   tab.click(css("#open-more-socks"))
-  post(tab, ["I LOVE YOU", "I LOVE YOU DEARLY"])
+  write_and_post(tab, ["I LOVE YOU", "I LOVE YOU DEARLY"])
   expect tab.texts(css(".heard small")) == ["(+6, tripled)", "(+3, said before)"]
 }
 

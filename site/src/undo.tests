@@ -1,6 +1,6 @@
 // Undoing a Clear.
-import test_tabs { BrowserTab, css, open_blank_tab, open_tab }
-import ./helpers { line, placed, tap_out, write }
+import test_tabs { BrowserTab, css, open_tab }
+import ./helpers { in_tray, line, lines, open_screen, placed, post_note, tap_out, write }
 
 with test_tabs
 
@@ -17,14 +17,12 @@ fn is_being_written(tab: BrowserTab, sentence: Int) -> Bool {
   tab.attribute("Write sentence {sentence}", "aria-pressed") == "true"
 }
 
-fn lines(tab: BrowserTab) -> List<Text> { List.filled_by(4, index => line(tab, index)) }
-
 fn has_best(tab: BrowserTab, score: Int) -> Bool {
   tab.has_text(css(".goal"), "Your best is {score}.")
 }
 
 fn post_and_return(tab: BrowserTab) {
-  helpers.post(tab, [])
+  post_note(tab)
   tab.click("Back to the fridge")
 }
 
@@ -144,10 +142,7 @@ test "a lie is marked only if it was in the latest note that was posted" {
 
 test "on a phone, Undo fits beside the prompt, and the focus goes from Clear to Undo and back" {
   set_time_limit(120s)
-  tab = open_blank_tab()
-  if each(false, true) { tab.add_touch_screen() }
-  tab.resize(390, 800)
-  tab.visit("/")
+  tab = open_screen(390, 800, is_touch: each(false, true))
   tab.click(css("#open-poems"))
   tap_out(tab, "I HAVE NOT STOPPED_READING THEM AND I NEVER TIRED_OF THEM")
   tab.press_in(clear(1), "enter")
@@ -201,7 +196,7 @@ test "a magnet that's dragged or nudged onto a line ends its offer, and no other
   tab.resize(1280, 1000)
   write(tab, ["THANK", "THEY", "WARM"])
   for sentence in 1..=3 { tab.click(clear(sentence)) }
-  tab.drag(css("#tray .magnet", text: "KIND"), css("#line-0"))
+  tab.drag(in_tray("KIND"), css("#line-0"))
   tab.press_in(placed("KIND"), "down")
   tab.click(placed("KIND"))
   expect offered(tab) == [3]

@@ -1,8 +1,8 @@
 // On a phone, a tap in the tray mustn't move the tray.
 import random
 import test_tabs { BrowserTab, css }
-import ../helpers { open_phone, scroll_to_bottom, spare }
-import ../presents/year { presents }
+import ../helpers { open_phone, post_note, spare }
+import ../presents/year { present_with, presents }
 
 with test_tabs
 
@@ -12,25 +12,18 @@ fn tap_steadily(tab: BrowserTab, control: Str) {
   expect (tab.bounding_box(css("#tray")).y - before).abs() <= 2.0
 }
 
-fn open_on_phone(id: Str, width: Int, height: Int) -> BrowserTab {
-  tab = open_phone(width, height)
-  tab.click(css("#open-{id}"))
-  scroll_to_bottom(tab)
-  tab
-}
-
 test "the tray stays put while an answer is tapped out" {
   set_time_limit(180s)
   (width, height) = each((390, 800), (360, 740))
   id = each("socks", "bagpipes")
-  present = presents.first_where(one => one.id == id) else panic("{id} has gone")
-  tab = open_on_phone(id, width, height)
+  present = present_with(id) else panic("{id} has gone")
+  tab = open_phone(width, height, present: id)
   for at, sentence in present.answer {
     if at > 0 { tap_steadily(tab, "Next sentence") }
     for word in sentence { tap_steadily(tab, css("#spare-{spare(tab, word.text())}")) }
   }
 
-  helpers.post(tab, [])
+  post_note(tab)
   expect tab.count(css("#open-{id} .earned")) == 3
 }
 
@@ -60,7 +53,7 @@ test "no tap in any tray moves it, however the note grows or shrinks, and every 
   set_time_limit(300s)
   round = each(0..presents.size)
   (width, height) = phones[round % phones.size]
-  tab = open_on_phone(presents[round].id, width, height)
+  tab = open_phone(width, height, present: presents[round].id)
 
   // Every magnet has to be in sight, or `tap` would scroll to it. Half the rounds stop short of the
   // page's end, where the browser itself makes up for a note that shrinks.
