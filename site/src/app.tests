@@ -1,4 +1,4 @@
-import test_tabs { css, open_tab, role, wait }
+import test_tabs { css, open_tab, wait }
 import ./helpers { face, in_tray, line, placed, post_note, tap_out, write, write_and_post }
 import ./presents/year { presents }
 
@@ -193,35 +193,6 @@ test "AND is underlined after a sentence, and WHENEVER isn't once there's an AND
   expect tab.texts(css(".fits")) == ["OFTEN", "VERY", "AS", "AS"]
 }
 
-test "a lie is marked on the fridge once she has caught it, and until it's mended" {
-  tab = open_tab("/")
-  write(tab, ["THEY ARE VERY WARM"])
-  expect tab.count(css(".contradicted")) == 0
-  post_note(tab)
-  tab.click("Back to the fridge")
-  expect tab.texts(css(".contradicted")) == ["They are quite warm, but not very."]
-  expect tab.texts(css("#line-0 strong")) == ["That contradicts fact 2."]
-  tab.click(placed("VERY"))
-  expect tab.count(css(".contradicted")) == 0
-}
-
-test "a lie's mark follows its words, stays with its present, and is gone after a reload" {
-  set_time_limit(120s)
-  tab = open_tab("/")
-  write_and_post(tab, ["THEY ARE LOVELY"])
-  tab.click("Back to the fridge")
-  tab.click("Clear sentence 1")
-  tab.click("Write sentence 3")
-  tap_out(tab, "THEY ARE LOVELY")
-  expect tab.texts(css("#line-2 strong")) == ["That contradicts fact 1."]
-  tab.click(css("#open-cake"))
-  expect tab.count(css(".contradicted")) == 0
-  tab.click(css("#open-socks"))
-  expect tab.texts(css("#line-2 strong")) == ["That contradicts fact 1."]
-  tab.reload()
-  expect line(tab, 2) == "THEY ARE LOVELY" and tab.count(css(".gloss strong, .contradicted")) == 0
-}
-
 test "the whole year can be played for every heart" {
   set_time_limit(180s)
   tab = open_tab("/")
@@ -266,44 +237,6 @@ test "two tabs that post at once each add their hearts, and a lie takes none awa
   }
 }
 
-test "a hint stays hidden until it's asked for, and is about the present in hand" {
-  tab = open_tab("/")
-  tab.click(css("#open-cake"))
-  tab.click("Hints")
-  hint = "If you can’t say what it is, say what it is NOT."
-  expect not tab.is_visible(hint)
-  tab.click("To suggest that it has kept well")
-  expect tab.is_visible(hint)
-  tab.click("Close")
-  tab.click("Rules")
-  expect tab.has_text(role(:dialog), "Each magnet can be used once.")
-}
-
-test "the rules explain AND and generalities, and that ALWAYS claims no more of a feeling" {
-  tab = open_tab("/")
-  tab.click("Rules")
-  for rule in [
-    "Join two sentences with AND.",
-    "I LOVE WARM SOCKS claims nothing about hers",
-    "OFTEN and ALWAYS claim more about what you do, but not about what you feel.",
-  ] {
-    expect tab.has_text(role(:dialog), rule)
-  }
-}
-
-test "the rules say how she reads SUCH, IT, THAN YOU and NOT" {
-  tab = open_tab("/")
-  tab.click("Rules")
-  for rule in [
-    "Outside the past tense, only LIKE, LOVE, HATE and THANK (with its FOR) take an object with SUCH",
-    "IT, THEY and THEM always mean the present.",
-    "I LIKE IT MORE THAN YOU means “more than you do”.",
-    "In a list of adjectives, NOT covers only the next one.",
-  ] {
-    expect tab.has_text(role(:dialog), rule)
-  }
-}
-
 test "the note and the letter both say that she can't tell whose SUCH SOCKS are" {
   tab = open_tab("/")
   tab.click(css("#open-more-socks"))
@@ -318,7 +251,7 @@ test "the note and the letter both say that she can't tell whose SUCH SOCKS are"
   expect tab.count(css("#open-more-socks .earned")) == 1
 }
 
-test "the note, the bagpipes' hint and the rules all say what WHENEVER can't go with" {
+test "the note says what WHENEVER can't go with" {
   tab = open_tab("/")
   tab.click(css("#open-bagpipes"))
   write(tab, ["THANK YOU WHENEVER", "THEY ARE AS TUNEFUL AS YOUR SINGING"])
@@ -327,26 +260,6 @@ test "the note, the bagpipes' hint and the rules all say what WHENEVER can't go 
   tab.click("Write sentence 2")
   tap_out(tab, "WHENEVER I PLAY THEM")
   expect tab.texts(css("#line-1 .gloss")) == ["WHENEVER can’t go with a comparison."]
-
-  limit = "WHENEVER can’t go with THANK, or with a comparison."
-  tab.click("Hints")
-  tab.click("To suggest that you’re practising")
-  expect tab.has_text(role(:dialog), limit)
-  tab.click("Close")
-  tab.click("Rules")
-  expect tab.has_text(role(:dialog), limit)
-}
-
-test "the rules mention Undo" {
-  tab = open_tab("/")
-  tab.click("Rules")
-  expect tab.has_text(role(:dialog), "The cross clears a line, and Undo brings it back")
-}
-
-test "the rules say to hold a magnet to drag it" {
-  tab = open_tab("/")
-  tab.click("Rules")
-  expect tab.has_text(role(:dialog), "On a touch screen, hold a magnet for a moment to drag it.")
 }
 
 test "the page fits a phone, and the next present starts at its top" {

@@ -36,6 +36,11 @@ pub fn post_note(tab: BrowserTab) {
   tab.click("Skip to the end")
 }
 
+pub fn post_and_return(tab: BrowserTab) {
+  post_note(tab)
+  tab.click("Back to the fridge")
+}
+
 pub fn write_and_post(tab: BrowserTab, sentences: [Str]) {
   write(tab, sentences)
   post_note(tab)

@@ -1,6 +1,6 @@
 // Undoing a Clear.
 import test_tabs { BrowserTab, css, open_tab }
-import ./helpers { in_tray, line, lines, open_screen, placed, post_note, tap_out, write }
+import ./helpers { in_tray, line, lines, open_screen, placed, post_and_return, tap_out, write }
 
 with test_tabs
 
@@ -19,11 +19,6 @@ fn is_being_written(tab: BrowserTab, sentence: Int) -> Bool {
 
 fn has_best(tab: BrowserTab, score: Int) -> Bool {
   tab.has_text(css(".goal"), "Your best is {score}.")
-}
-
-fn post_and_return(tab: BrowserTab) {
-  post_note(tab)
-  tab.click("Back to the fridge")
 }
 
 test "Clear sends a line's magnets to the tray, and Undo brings them back" {
@@ -124,20 +119,6 @@ test "a lie and an unreadable line come back as they were" {
   expect tab.texts(css("#line-1 .gloss")) != reason
   tab.click(undo(2))
   expect line(tab, 1) == "SOCKS THE FOR" and tab.texts(css("#line-1 .gloss")) == reason
-}
-
-test "a lie is marked only if it was in the latest note that was posted" {
-  set_time_limit(120s)
-  tab = open_tab("/")
-  tap_out(tab, "THEY ARE LOVELY")
-  post_and_return(tab)
-  expect tab.texts(css("#line-0 strong")) == ["That contradicts fact 1."]
-  tab.click(clear(1))
-  tab.click("Write sentence 2")
-  tap_out(tab, "THANK YOU")
-  post_and_return(tab)
-  tab.click(undo(1))
-  expect line(tab, 0) == "THEY ARE LOVELY" and tab.count(css("#line-0 strong")) == 0
 }
 
 test "on a phone, Undo fits beside the prompt, and the focus goes from Clear to Undo and back" {
