@@ -1,6 +1,26 @@
+import ../rules/board { Board }
 import ../rules/facts { Fact, Span, Statement }
 import ../rules/grammar { parse }
-import ../rules/words { Thing, Word }
+import ../rules/present { Present }
+import ../rules/review { Review }
+import ../rules/verdict { Verdict }
+import ../rules/words { Thing, Word, spell }
+
+// Lays a note out in the present's own magnets, and has her read it.
+pub fn posted(present: Present, lines: [Str]) -> Review {
+  board = Board.spelling(lines.map(line => spell(line)), present.tray)
+    else panic("{present.name} lacks a magnet")
+  Review.of(board.note(), present)
+}
+
+// The number that the page gives to the fact that a lie contradicts, which counts from 1.
+pub fn fact_number(verdict: Verdict) -> Int? {
+  if verdict is :lie(_, at) { at + 1 } else { none }
+}
+
+pub fn fact_against(present: Present, text: Str) -> Int? {
+  fact_number(posted(present, [text]).lines[0].verdict)
+}
 
 pub const nothing_known = Fact { text: "", spans: Map() }
 

@@ -1,4 +1,4 @@
-import ./unreadable { trouble }
+import ./helpers { objection }
 import ./words { spell, write_out }
 
 fn read_socks(text: Str) -> Sentence { parse(spell(text), :socks) }
@@ -9,12 +9,6 @@ test "SUCH turns a question about the socks into one about socks like them" {
   expect read_socks("I HAVE NEVER SEEN SUCH SOCKS").remark
     == :deed(Deed { ..never_seen, tense: :precedent })
   expect read_socks("I LOVE SUCH SOCKS") == read_socks("I LOVE THE SOCKS")
-}
-
-// Why a line can't be read, or nothing if it can.
-fn objection(text: Str) -> Text {
-  _ = parse_line(spell(text), :socks) catch problem { return trouble(problem, spell(text)) }
-  ""
 }
 
 fn is_unclear_whose(text: Str) -> Bool {
