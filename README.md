@@ -148,7 +148,7 @@ checks that:
 - just the generalities are shown as "in general", and each earns a point, or loses one, where the
   same feeling about hers would score.
 
-**wordings.tests** rewords each of those sentences, by code of its own, and checks that every wording
+**paraphrases.tests** rewords each of those sentences, by code of its own, and checks that every wording
 is read as the same sentence. **verdicts.tests** pins the claim, verdict, fact and score of about
 250,000 of them: the usual wordings, without generalities, and with AND only from the socks' tray.
 **joined.tests** compares joined lines with their halves, for a sample of the pairs from each tray.

@@ -10,7 +10,7 @@ import ../rules/unreadable { trouble }
 import ../rules/wording { strict_reading }
 import ../rules/words { Verb, Word, spell, write_out }
 import ./helpers { all_sentences, bears_out, general_object, narrowed, nothing_known }
-import ./player { understood }
+import ./read_back_helpers { understood }
 import ./shorthand { already, doing, fact, not_at_all, quality, so_far }
 import ./year { presents }
 

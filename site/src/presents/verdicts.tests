@@ -6,7 +6,7 @@ import ../rules/review { Review }
 import ../rules/wording { fond_reading, strict_reading }
 import ../rules/words { Word, spell, write_out }
 import ./helpers { all_sentences, general_object }
-import ./wordings { usual_wording }
+import ./paraphrases { usual_wording }
 import ./year { presents }
 
 // What every sentence of a tray has been judged to be. `counts` has how many are accepted, and then
@@ -83,7 +83,7 @@ const settled: List<Settled> = [
 ]
 
 // A line that's returned isn't among the sentences, so this also notices if more or fewer are.
-// Only the usual wordings are pinned, and wordings.tests ties the others to them. Generalities
+// Only the usual wordings are pinned, and paraphrases.tests ties the others to them. Generalities
 // are left to sentences.tests.
 test "every sentence keeps its claim, verdict and score, and every lie names the same fact" {
   set_time_limit(300s)

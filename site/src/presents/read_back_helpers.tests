@@ -1,5 +1,6 @@
 // Reads the page's "This claims: …" as a player would, and turns it back into statements. It calls
-// nothing in the grammar, `meaning` or `wording`, so that it can't share a mistake with them.
+// nothing in the grammar, `meaning` or `wording`, so that it can't share a mistake with them. The
+// test that uses it is in sentences.tests.
 import ../rules/facts { Bound, Span, Statement, Tense, Topic }
 import ../rules/words { Adjective, Form, Thing, Verb }
 
