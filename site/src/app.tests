@@ -4,6 +4,35 @@ import ./presents/year { presents }
 
 with test_tabs
 
+test "the example in README.md plays as it's shown" {
+  set_time_limit(120s)
+  tab = open_tab("/")
+  write_and_post(tab, [
+    "THANK YOU FOR THE SOCKS",
+    "I HAVE NEVER SEEN SUCH SOCKS",
+    "THEY ARE QUITE WARM",
+    "YOU ARE VERY KIND",
+  ])
+  expect tab.texts(css(".remark")) == [
+    "It claims nothing, since thanks are neither true nor false",
+    "She hears you are grateful (+2)",
+    "It claims you have never seen anything else like the socks",
+    "She hears the socks are wonderfully lovely (+9, tripled)",
+    "It claims the socks are quite warm",
+    "She hears the socks are really warm (+6, tripled)",
+    "It claims your aunt is very kind",
+    "She hears your aunt is wonderfully kind (+3)",
+  ]
+
+  tab.click("Back to the fridge")
+  tab.click("Clear sentence 3")
+  tap_out(tab, "THEY ARE LOVELY")
+  post_note(tab)
+  expect tab.texts(css(".stamp")) == ["+2", "+9", "Lie", "+3"]
+  expect tab.texts(css("blockquote")) == ["Fact 1: The socks are utterly hideous."]
+  expect tab.count(css("#open-socks .earned")) == 3
+}
+
 test "tapped magnets make a sentence, and the note says what it claims" {
   tab = open_tab("/")
   tap_out(tab, "I HAVE NEVER SEEN SUCH")
