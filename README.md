@@ -106,11 +106,11 @@ The full grammar is at the top of site/src/rules/grammar.stet.
 only the next one. A description needs an adjective and takes no SUCH, so she returns THEY ARE SOCKS
 and THEY ARE SUCH WARM SOCKS. A sentence that contradicts only itself is neither a lie nor returned.
 
-**Two readings.** IT, THEY and THEM always mean the present. I LIKE IT MORE THAN YOU means "more than
-you do", and I READ THEM is in the present tense.
+**Two readings.** IT, THEY and THEM always mean the present. I LIKE IT MORE THAN YOU means "more
+than you do", and I READ THEM is in the present tense.
 
-**Time.** A fact covers only the times that its English states or plainly implies. What's so now says
-nothing about the past, even for a habit such as "You never play them", and having done a thing
+**Time.** A fact covers only the times that its English states or plainly implies. What's so now
+says nothing about the past, even for a habit such as "You never play them", and having done a thing
 doesn't mean that you do it now. But you don't do what you never have or can't, so "You haven't worn
 them" rules out I WEAR THEM. What will always be so is so now.
 
@@ -118,14 +118,14 @@ them" rules out I WEAR THEM. What will always be so is so now.
 is I CANNOT THANK YOU ENOUGH. Thanks claim nothing, but the adjective in THANK YOU FOR THE LOVELY
 SOCKS does. Any other sentence with THANK claims what it says, including what follows its FOR.
 
-**SUCH.** In the past tense, a verb's object with SUCH means others like hers, as in I HAVE SEEN SUCH
-SOCKS. In other tenses, only LIKE, LOVE, HATE and THANK take such an object, and it means hers. With
-any other verb, also after WHENEVER, she returns the line, and says that she can't tell whether SUCH
-means hers. In a subject, or after FOR, THAN or AS, it means hers in any tense.
+**SUCH.** In the past tense, a verb's object with SUCH means others like hers, as in I HAVE SEEN
+SUCH SOCKS. In other tenses, only LIKE, LOVE, HATE and THANK take such an object, and it means hers.
+With any other verb, also after WHENEVER, she returns the line, and says that she can't tell whether
+SUCH means hers. In a subject, or after FOR, THAN or AS, it means hers in any tense.
 
-**Generalities.** SOCKS, CAKE, PERFUME, POEMS, BAGPIPES and SINGING may be the object of LIKE, LOVE or
-HATE without THE, YOUR or SUCH, as in I LOVE WARM SOCKS. That claims nothing about hers. She hears
-the feeling as if it did, under the same subject, but rule 8 caps it, as her reading says. The
+**Generalities.** SOCKS, CAKE, PERFUME, POEMS, BAGPIPES and SINGING may be the object of LIKE, LOVE
+or HATE without THE, YOUR or SUCH, as in I LOVE WARM SOCKS. That claims nothing about hers. She
+hears the feeling as if it did, under the same subject, but rule 8 caps it, as her reading says. The
 object's adjectives are neither judged nor scored, whereas one on the subject is. She returns a
 generality that has a denial (NOT, NEVER, NOBODY or CANNOT), ALWAYS or a comparison, and she can't
 read SOCKS ARE WARM, I WEAR SOCKS or I LOVE MOTHS.
@@ -186,7 +186,8 @@ the draft. From the keyboard, Clear leaves the focus on Undo, and Undo leaves it
 ### After a reading
 
 - The letter scrolls back to the first lie and its fact, or to the fact if they don't both fit.
-- On the fridge, "That contradicts fact 1." marks only the lies in that present's latest posted note.
+- On the fridge, "That contradicts fact 1." marks only the lies in that present's latest posted
+  note.
 - A returned sentence stays on the note, with the reason, so that it can be mended.
 
 ### What is kept
@@ -206,8 +207,8 @@ the draft. From the keyboard, Clear leaves the focus on Undo, and Undo leaves it
 
 The code is in site/src.
 
-- **rules/** has the plain functions that read, judge and score a note. `worlds` and proofs/ are only
-  for proving.
+- **rules/** has the plain functions that read, judge and score a note. `worlds` and proofs/ are
+  only for proving.
 - **presents/** has a file for each present. To add one, list it in `year`, give it some lies in
   year.tests, restate its facts in clauses.tests, and put its picture in site/public/presents.
 - **The files at the top** hold the page's state, and **views/** draws it.
